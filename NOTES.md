@@ -1,0 +1,19 @@
+# Notes
+
+## Open questions
+- SPEC.md asks for "the odds of each piece count". We take that to mean each count's probability.
+- SPEC.md doesn't say what to believe about the number of pieces before the data is seen, and the
+  answer depends on it. So it's an option, whose default expects few changes and learns from the
+  data how often they come.
+- SPEC.md doesn't say whether the bands are for the curve or for new observations. They're for the
+  curve, which is the level of the piece that each position is in.
+
+## What must always hold
+1. Every segmentation that I get covers my data exactly once.
+2. It keeps every boundary that I required.
+3. None of its pieces is shorter than my minimum length.
+4. A rejected proposal leaves the chain where it was.
+5. Every accepted move has a reverse move that the sampler could have proposed.
+6. In a long run, each segmentation turns up as often as my data, model and prior say it should,
+   however many ways there are to move to it or away from it.
+7. Input that can't give a sound answer is refused with a reason, and is never quietly altered.

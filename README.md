@@ -1,0 +1,3 @@
+# changepoints
+
+Samples the ways to cut a series into pieces when the number of pieces is unknown.

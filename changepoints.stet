@@ -1,0 +1,3 @@
+// Samples the ways to cut a series into pieces when the number of pieces is unknown.
+
+pub module
