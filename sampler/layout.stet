@@ -1,0 +1,69 @@
+// The state of the chain: where the series is cut, and the rules that the cuts have to obey.
+//
+// An edge is a position between values. Edge 0 comes before the first value and edge `size` after
+// the last, and the edges in between are the boundaries. A piece runs from one edge to the next.
+
+import ./problem { Problem }
+
+pub type Layout {
+  pub readonly size: Size,
+  pub readonly min_length: Size,
+  pub readonly required: Set<Int>,
+  pub readonly edges: List<Int>,
+}
+  claim @min_length >= 1
+  claim @edges.size >= 2 and @edges[0] == 0 and @edges[@edges.size - 1] == @size
+  claim are_spaced(@edges, @min_length)
+  claim every at in @required { @edges.has(at) }
+
+pub spec fn are_spaced(edges: [Int], min_length: Int) -> Bool {
+  every i in 0..edges.size {
+    every j in 0..i { edges[i] - edges[j] >= min_length }
+  }
+}
+
+// Returns the layout that has only the required boundaries, which may be in any order.
+pub fn Layout.new(size: Size, min_length: Int, required: [Int]) -> Layout fails Problem {
+  claim if succeeds { result.size == size and result.min_length == min_length }
+  claim if succeeds {
+    every at in required { result.required.has(at) }
+  }
+
+  // It refuses only rules that no segmentation could obey.
+  claim fails == (size == 0 or min_length < 1 or not leave_room(required, size, min_length))
+
+  if size == 0 { fail :no_data }
+  if min_length < 1 { fail :bad_min_length(min_length) }
+  if required.first_where(at => not 0 <= at <= size) is some(at) { fail :required_outside_data(at) }
+
+  var edges: List<Int> = [0, size]
+  for at in required { edges.push(at) }
+  edges.sort()
+  edges.dedup()
+  prove every at in required { edges.has(at) }
+  prove edges.has(0) and edges.has(size)
+  prove every at in edges { at == 0 or at == size or required.has(at) }
+  prove edges[0] == 0 and edges[edges.size - 1] == size
+  for i in 1..edges.size {
+    invariant are_spaced(edges[..i], min_length)
+
+    if edges[i] - edges[i - 1] < min_length { fail :piece_too_short(edges[i - 1], edges[i]) }
+  }
+
+  prove are_spaced(edges, min_length)
+  prove every a in edges {
+    every b in edges { b <= a or b - a >= min_length }
+  }
+
+  Layout { size, min_length, required: Set.of(required), edges }
+}
+
+// Whether the required boundaries are in the data, and far enough from its ends and each other.
+pub spec fn leave_room(required: [Int], size: Int, min_length: Int) -> Bool {
+  size >= min_length and every at in required {
+    (at == 0 or at == size or min_length <= at <= size - min_length)
+      and every other in required { other <= at or other - at >= min_length }
+  }
+}
+
+pub fn Layout.piece_count(self) -> Int { @edges.size - 1 }

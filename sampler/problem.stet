@@ -1,0 +1,19 @@
+// The reasons why the package refuses a request.
+
+pub type Problem =
+  | no_data
+  | bad_min_length(Int)
+  | required_outside_data(Int)
+  // The two edges are required boundaries or ends of the data.
+  | piece_too_short(Int, Int)
+
+pub Problem is Shown {
+  fn text(self) -> Text {
+    match self {
+      :no_data => "there is no data"
+      :bad_min_length(length) => "the minimum length is {length}, and has to be at least 1"
+      :required_outside_data(at) => "the required boundary {at} is outside the data"
+      :piece_too_short(start, end) => "the piece from {start} to {end} is under the minimum length"
+    }
+  }
+}
