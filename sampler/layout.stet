@@ -3,6 +3,7 @@
 // An edge is a position between values. Edge 0 comes before the first value and edge `size` after
 // the last, and the edges in between are the boundaries. A piece runs from one edge to the next.
 
+import ./move { Move }
 import ./problem { Problem }
 
 pub type Layout {
@@ -67,3 +68,59 @@ pub spec fn leave_room(required: [Int], size: Int, min_length: Int) -> Bool {
 }
 
 pub fn Layout.piece_count(self) -> Int { @edges.size - 1 }
+
+pub fn Layout.apply(edit self, move: Move) {
+  proved require @allows(move)
+
+  claim @has_rules_of(old self)
+  claim @edges.size == old @edges.size + move.pieces_gained()
+  claim @allows(move.reverse())
+
+  inner = move.index + 1
+  match move.change {
+    :add(at) => @edges.insert(inner, at)
+    :remove(_) => @edges.remove(inner)
+    :slide(_, to) => @edges[inner] = to
+    :add_pair(first, second) => {
+      @edges.insert(inner, second)
+      @edges.insert(inner, first)
+    }
+    :remove_pair(_, _) => @edges.remove_range(inner, inner + 2)
+  }
+}
+
+// Whether the move starts from this layout's edges, takes away no required boundary and leaves no
+// piece too short.
+pub spec fn Layout.allows(self, move: Move) -> Bool {
+  Move { index, start, end, change } = move
+  @has_edge(index, start) and match change {
+    :add(at) => @has_edge(index + 1, end) and @fits(start, at) and @fits(at, end)
+    :remove(at) => @has_optional_edge(index + 1, at) and @has_edge(index + 2, end)
+    :slide(from, to) => @has_optional_edge(index + 1, from)
+      and @has_edge(index + 2, end)
+      and to != from
+      and @fits(start, to)
+      and @fits(to, end)
+    :add_pair(first, second) => @has_edge(index + 1, end)
+      and @fits(start, first)
+      and @fits(first, second)
+      and @fits(second, end)
+    :remove_pair(first, second) => @has_optional_edge(index + 1, first)
+      and @has_optional_edge(index + 2, second)
+      and @has_edge(index + 3, end)
+  }
+}
+
+pub spec fn Layout.has_edge(self, index: Int, at: Int) -> Bool {
+  0 <= index < @edges.size and @edges[index] == at
+}
+
+pub spec fn Layout.has_optional_edge(self, index: Int, at: Int) -> Bool {
+  @has_edge(index, at) and not @required.has(@edges[index])
+}
+
+pub spec fn Layout.fits(self, start: Int, end: Int) -> Bool { end - start >= @min_length }
+
+pub spec fn Layout.has_rules_of(self, other: Layout) -> Bool {
+  @size == other.size and @min_length == other.min_length and identical(@required, other.required)
+}

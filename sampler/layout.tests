@@ -22,3 +22,24 @@ test "rules that nothing could obey are refused" {
   expect Layout(10, 3, [6, 4]) fails :piece_too_short(4, 6)
   expect Layout(10, 3, [8]) fails :piece_too_short(8, 10)
 }
+
+test "each move changes only its own boundaries, and its reverse undoes it" {
+  var layout = Layout(20, 2, [4])
+  moves: List<(Move, List<Int>)> = [
+    (Move { index: 1, start: 4, end: 20, change: :add(10) }, [0, 4, 10, 20]),
+    (Move { index: 2, start: 10, end: 20, change: :add_pair(13, 15) }, [0, 4, 10, 13, 15, 20]),
+    (Move { index: 1, start: 4, end: 13, change: :slide(10, 6) }, [0, 4, 6, 13, 15, 20]),
+    (Move { index: 3, start: 13, end: 20, change: :remove(15) }, [0, 4, 6, 13, 20]),
+    (Move { index: 1, start: 4, end: 20, change: :remove_pair(6, 13) }, [0, 4, 20]),
+  ]
+
+  for (move, edges) in moves {
+    before = copy layout.edges
+    layout.apply(move)
+    expect layout.edges == edges
+
+    var undone = copy layout
+    undone.apply(move.reverse())
+    expect undone.edges == before
+  }
+}
