@@ -1,7 +1,9 @@
 // Laws about several calls. This file is only here for its proofs, and users can't import it.
 
+import ./sampler/dice { Dice }
 import ./sampler/layout { Layout }
 import ./sampler/move { Move }
+import ./sampler/proposal { propose }
 
 pub fn reverse_undoes_move(edit layout: Layout, move: Move) {
   proved require layout.allows(move)
@@ -9,4 +11,56 @@ pub fn reverse_undoes_move(edit layout: Layout, move: Move) {
 
   layout.apply(move)
   layout.apply(move.reverse())
+}
+
+// After any move that the rules allow, there are rolls for which the sampler proposes its reverse.
+pub fn reverse_can_be_proposed(edit layout: Layout, move: Move) -> Move? {
+  proved require layout.allows(move)
+  claim result == move.reverse()
+
+  layout.apply(move)
+  propose_on_purpose(layout, move.reverse())
+}
+
+// Every move that the rules allow can be proposed.
+pub fn propose_on_purpose(layout: Layout, move: Move) -> Move? {
+  proved require layout.allows(move)
+  claim result == move
+
+  var dice = LoadedDice { faces: faces_for(move, layout.min_length), used: 0 }
+  propose(layout, edit dice)
+}
+
+fn faces_for(move: Move, min_length: Int) -> [Int; 5] {
+  Move { index, start, change, .. } = move
+  match change {
+    :add(at) => [0, index, at - start - min_length, 0, 0]
+    :remove(_) => [1, index, 0, 0, 0]
+    :slide(from, to) => {
+      (octave, offset) = faces_for_distance((to - from).abs())
+      [2, index, Int(to > from), octave, offset]
+    }
+    :add_pair(first, second) => {
+      (octave, offset) = faces_for_distance(second - first - min_length + 1)
+      [3, index, octave, offset, first - start - min_length]
+    }
+    :remove_pair(_, _) => [4, index, 0, 0, 0]
+  }
+}
+
+fn faces_for_distance(distance: Int) -> (Int, Int) {
+  octave = distance.bit_width() - 1
+  (octave, distance - (1 << octave))
+}
+
+// These dice show the faces that they're given, but never one that fair dice couldn't show.
+type LoadedDice { faces: [Int; 5], used: Int }
+
+LoadedDice is Dice {
+  fn roll(edit self, sides: Int) -> Int {
+    @used += 1
+    if @faces.get(@used - 1) is some(face) and 0 <= face < sides { face } else { 0 }
+  }
+
+  fn flip(edit self, _probability: F64) -> Bool { true }
 }
