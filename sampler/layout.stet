@@ -4,7 +4,7 @@
 // the last, and the edges in between are the boundaries. A piece runs from one edge to the next.
 
 import ./move { Move }
-import ./problem { Problem }
+import ../problem { Problem }
 
 pub type Layout {
   pub readonly size: Size,

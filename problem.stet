@@ -6,6 +6,9 @@ pub type Problem =
   | required_outside_data(Int)
   // The two edges are required boundaries or ends of the data.
   | piece_too_short(Int, Int)
+  | negative_count(Int)  // Its position.
+  | counts_too_large
+  | bad_setting(Text)  // The name of an option or of a prior's field.
 
 pub Problem is Shown {
   fn text(self) -> Text {
@@ -14,6 +17,9 @@ pub Problem is Shown {
       :bad_min_length(length) => "the minimum length is {length}, and has to be at least 1"
       :required_outside_data(at) => "the required boundary {at} is outside the data"
       :piece_too_short(start, end) => "the piece from {start} to {end} is under the minimum length"
+      :negative_count(at) => "count {at} is negative"
+      :counts_too_large => "the counts add up to more than 10^12, so treat them as measurements"
+      :bad_setting(name) => "{name} is out of range"
     }
   }
 }
