@@ -8,6 +8,8 @@ pub type Problem =
   | piece_too_short(Int, Int)
   | negative_count(Int)  // Its position.
   | counts_too_large
+  | not_finite(Int)  // The measurement's position.
+  | measurements_too_far_apart
   | bad_setting(Text)  // The name of an option or of a prior's field.
 
 pub Problem is Shown {
@@ -19,6 +21,8 @@ pub Problem is Shown {
       :piece_too_short(start, end) => "the piece from {start} to {end} is under the minimum length"
       :negative_count(at) => "count {at} is negative"
       :counts_too_large => "the counts add up to more than 10^12, so treat them as measurements"
+      :not_finite(at) => "measurement {at} isn't a finite number"
+      :measurements_too_far_apart => "the measurements are too far apart to square their distances"
       :bad_setting(name) => "{name} is out of range"
     }
   }

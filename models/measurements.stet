@@ -1,0 +1,123 @@
+// Measurements with normal noise. Each piece has its own mean and its own amount of noise.
+
+import random { Rng }
+import ../problem { Problem }
+import ./gamma
+import ./model { Model }
+import ./moments { MomentTree }
+
+// A normal-inverse-gamma distribution for each piece's mean and variance. The defaults come from
+// the data, so the answer doesn't depend on its units.
+pub data MeasurementPrior {
+  // A typical mean. The default is the median of the data.
+  center: F64? = none,
+  // The standard deviation of the means around the center, for pieces with typical noise. The
+  // default is the distance to the farthest value, or the noise if that's more.
+  spread: F64? = none,
+  // A typical standard deviation within a piece. The default comes from neighbors' differences.
+  noise: F64? = none,
+  // How many values `noise` counts for. A large weight gives every piece the same noise.
+  noise_weight: F64 = 2.0,
+}
+
+// The tree holds each value as `(value - center) / noise`. In those units the prior's mean is 0,
+// and counts for `center_weight` values. Its precision has `shape` as both its shape and its rate.
+pub type Measurements {
+  tree: MomentTree,
+  center: F64,
+  noise: F64,
+  center_weight: F64,
+  shape: F64,
+  prior_log_integral: F64,
+}
+
+// The precision has a gamma distribution, and the mean's precision is `weight` times that.
+data Belief { mean: F64, weight: F64, shape: F64, rate: F64 }
+
+pub fn Measurements.new(
+  values: [F64],
+  prior: MeasurementPrior = MeasurementPrior {},
+) -> Measurements fails Problem {
+  if values.is_empty() { fail :no_data }
+  if values.find_where(value => not value.is_finite()) is some(at) { fail :not_finite(at) }
+  prior.check()
+
+  center = prior.center else median(values)
+  noise = prior.noise else estimate_noise(values, center)
+  scaled = values.map(value => (value - center) / noise)
+  var farthest = 1.0
+  for value in scaled { farthest = max(farthest, value.abs()) }
+
+  // This bounds every piece's scatter.
+  if not (noise.is_finite() and (4.0 * F64(values.size) * farthest * farthest).is_finite()) {
+    fail :measurements_too_far_apart
+  }
+
+  center_weight = 1.0 / (prior.spread.map(spread => spread / noise) else farthest).powi(2)
+  if not is_positive(center_weight) { fail :bad_setting("spread") }
+  shape = prior.noise_weight / 2.0
+  prior_log_integral =
+    Belief { mean: 0.0, weight: center_weight, shape, rate: shape }.log_integral()
+  Measurements { tree: MomentTree(scaled), center, noise, center_weight, shape, prior_log_integral }
+}
+
+pub Measurements is Model {
+  fn size(self) -> Size { @tree.size() }
+
+  // This leaves out `-ln(noise * sqrt(2 pi))` for each value.
+  fn log_evidence(self, start: Int, end: Int) -> F64 {
+    @posterior(start, end).log_integral() - @prior_log_integral
+  }
+
+  fn draw_level(self, start: Int, end: Int, edit rng: Rng) -> F64 {
+    belief = @posterior(start, end)
+    deviation = belief.rate.sqrt() / (belief.weight * gamma.draw(belief.shape, edit rng)).sqrt()
+    @center + @noise * (belief.mean + deviation * rng.normal())
+  }
+}
+
+fn Measurements.posterior(self, start: Int, end: Int) -> Belief {
+  piece = @tree.between(start, end)
+  weight = @center_weight + piece.count
+  surprise = piece.mean * piece.mean * piece.count * (@center_weight / weight)
+  Belief {
+    mean: piece.mean * (piece.count / weight),
+    weight,
+    shape: @shape + piece.count / 2.0,
+    rate: @shape + (piece.scatter + surprise) / 2.0,
+  }
+}
+
+fn Belief.log_integral(self) -> F64 { gamma.log_integral(@shape, @rate) - @weight.ln() / 2.0 }
+
+fn MeasurementPrior.check(self) fails Problem {
+  if @center is some(center) and not center.is_finite() { fail :bad_setting("center") }
+  if @spread is some(spread) and not is_positive(spread) { fail :bad_setting("spread") }
+  if @noise is some(noise) and not is_positive(noise) { fail :bad_setting("noise") }
+  if not gamma.is_valid_shape(@noise_weight / 2.0) { fail :bad_setting("noise_weight") }
+}
+
+fn is_positive(number: F64) -> Bool { number > 0.0 and number.is_finite() }
+
+// For normal noise with a standard deviation of 1, this is the median distance between two values.
+const median_step = 0.9538725524089398
+
+// A shift affects only one step between neighbors, so the median step measures the noise alone.
+fn estimate_noise(values: [F64], center: F64) -> F64 {
+  steps = List.filled_by(values.size - 1, i => (values[i + 1] - values[i]).abs())
+  if steps.all(step => step == 0.0) {
+    // A constant series has no noise but its rounding.
+    return max(max(values[0].abs(), center.abs()) * F64.epsilon(), F64.smallest_normal())
+  }
+
+  typical = median(steps)
+  if typical != 0.0 { return typical / median_step }
+
+  // Most neighbors are equal, as with a coarse instrument, so use the root mean square step.
+  var length = 0.0
+  for step in steps { length = length.hypot(step) }
+  length / (2.0 * F64(steps.size)).sqrt()
+}
+
+// Returns the upper of two middle values, since averaging them could overflow.
+fn median(values: [F64]) -> F64 { values.sorted()[values.size / 2] }

@@ -1,0 +1,86 @@
+import math { tau }
+import random
+
+const readings: List<F64> = [10.2, 9.1, 13.5, 12.0, 12.6]
+const known = MeasurementPrior { center: 11.0, spread: 3.0, noise: 1.5, noise_weight: 4.0 }
+
+fn normal_density(x: F64, mean: F64, variance: F64) -> F64 {
+  (-(x - mean).powi(2) / (2.0 * variance)).exp() / (tau * variance).sqrt()
+}
+
+// Sums the prior times the likelihood over a grid of means and precisions, for the `known` prior.
+// Returns the evidence, and the posterior mean and variance of the level.
+fn integrate(values: [F64]) -> (F64, F64, F64) {
+  var total = 0.0, first = 0.0, second = 0.0
+  for i in 0..400 {
+    precision = (F64(i) + 0.5) * 0.01
+    for j in 0..400 {
+      mean = -9.0 + (F64(j) + 0.5) * 0.1
+      var mass = 4.5 * 4.5 * precision * (-4.5 * precision).exp() * 0.01
+      mass *= normal_density(mean, 11.0, 4.0 / precision) * 0.1
+      for value in values { mass *= normal_density(value, mean, 1.0 / precision) }
+      total += mass
+      first += mass * mean
+      second += mass * mean * mean
+    }
+  }
+
+  (total, first / total, second / total - (first / total).powi(2))
+}
+
+test "the evidence and the levels agree with numerical integration" {
+  (start, end) = each((0, 5), (2, 5), (0, 2))
+  model = Measurements(readings, known)
+  (evidence, mean, variance) = integrate(readings[start..end])
+  left_out = -F64(end - start) * (1.5 * tau.sqrt()).ln()
+  expect (model.log_evidence(start, end) + left_out).is_near(evidence.ln(), 1e-4)
+
+  var rng = random.new(1), sum = 0.0, squares = 0.0
+  for _ in 0..40_000 {
+    error = model.draw_level(start, end, edit rng) - mean
+    sum += error
+    squares += error * error
+  }
+
+  expect (sum / 40_000.0).is_near(0.0, 0.02)
+  expect (squares / 40_000.0 / variance).is_near(1.0, 0.04)
+}
+
+test "the default prior doesn't depend on the units" {
+  (scale, offset) = each((1e-200, 0.0), (1e200, 0.0), (-1.8, 32.0), (1.0, 1e6))
+  converted = Measurements(readings.map(value => value * scale + offset))
+  expect converted.log_evidence(1, 4).is_near(Measurements(readings).log_evidence(1, 4), 1e-6)
+}
+
+test "shifts aren't mistaken for noise" {
+  var rng = random.new(1)
+  values = List.filled_by(4000, i => F64(i / 500) * 1000.0 + 2.0 * rng.normal())
+  expect Measurements(values).noise.is_near(2.0, 0.15)
+}
+
+test "series with no noise are accepted" {
+  values = each<List<F64>>([0.0], [0.0, 0.0], [7.5, 7.5, 7.5], [1.0, 1.0, 1.0, 4.0, 4.0, 4.0])
+  model = Measurements(values)
+  expect model.log_evidence(0, 1).is_finite() and model.log_evidence(0, values.size).is_finite()
+}
+
+test "any values are either refused or have finite evidence" (values: List<F64>) {
+  model = Measurements(values) catch _ { return }
+  for end in 1..=values.size { expect model.log_evidence(end / 2, end).is_finite() }
+}
+
+test "bad measurements and priors are refused" {
+  expect Measurements([]) fails :no_data
+  expect Measurements([1.0, F64.nan()]) fails :not_finite(1)
+  expect Measurements([-F64.infinity()]) fails :not_finite(0)
+  expect Measurements([-1e308, 1e308]) fails :measurements_too_far_apart
+  expect Measurements([1.0, 2.0, 1.0, 2.0, 1e200]) fails :measurements_too_far_apart
+  expect Measurements(readings, MeasurementPrior { center: F64.nan() }) fails :bad_setting("center")
+
+  bad = each(0.0, -1.0, F64.nan(), F64.infinity())
+  expect Measurements(readings, MeasurementPrior { spread: bad }) fails :bad_setting("spread")
+  expect Measurements(readings, MeasurementPrior { noise: bad }) fails :bad_setting("noise")
+  expect Measurements(readings, MeasurementPrior { noise_weight: bad }) fails :bad_setting(
+    "noise_weight"
+  )
+}
