@@ -10,7 +10,8 @@ pub type Problem =
   | counts_too_large
   | not_finite(Int)  // The measurement's position.
   | measurements_too_far_apart
-  | bad_setting(Text)  // The name of an option or of a prior's field.
+  | bad_setting(Text)       // The name of an option or of a prior's field.
+  | bad_evidence(Int, Int)  // The piece's start and end.
 
 pub Problem is Shown {
   fn text(self) -> Text {
@@ -24,6 +25,7 @@ pub Problem is Shown {
       :not_finite(at) => "measurement {at} isn't a finite number"
       :measurements_too_far_apart => "the measurements are too far apart to square their distances"
       :bad_setting(name) => "{name} is out of range"
+      :bad_evidence(start, end) => "the model's log evidence from {start} to {end} isn't finite"
     }
   }
 }

@@ -1,8 +1,10 @@
 // Helpers for tests that try every case of a small problem.
 
+import ../models/model { Model }
 import ./dice { Dice }
 import ./layout { Layout }
 import ./move { Move }
+import ./prior { ChangePrior }
 
 // Dice that go through every series of rolls in turn, as an odometer does.
 pub type EveryRoll { rolls: List<Roll> = [], used: Int = 0, pub readonly chance: F64 = 1.0 }
@@ -76,4 +78,34 @@ pub fn layout_with(edges: [Int], min_length: Int, required: [Int]) -> Layout {
   }
 
   layout
+}
+
+// Returns the posterior chance of every segmentation, straight from the definition of the prior.
+pub fn exact_posterior<M: Model>(
+  model: M,
+  min_length: Int,
+  required: [Int],
+  prior: ChangePrior,
+) -> Map<List<Int>, F64> {
+  all = every_segmentation(model.size(), min_length, required)
+  open_positions = all.count(edges => edges.size == required.size + 3)
+  var chances = Map<List<Int>, F64>(), total = 0.0
+  for edges in all {
+    changes = edges.size - required.size - 2
+    var weight = match prior {
+      :expected_changes(mean) =>
+        (mean / (1.0 + mean)).powi(changes) / choose(open_positions, changes)
+      :change_chance(chance) => chance.powi(changes) * (1.0 - chance).powi(open_positions - changes)
+    }
+
+    for i in 1..edges.size { weight *= model.log_evidence(edges[i - 1], edges[i]).exp() }
+    chances[edges] = weight
+    total += weight
+  }
+
+  Map.of_pairs(chances.map((edges, weight) => (copy edges, weight / total)))
+}
+
+fn choose(n: Int, k: Int) -> F64 {
+  F64(n + 1).gamma() / (F64(k + 1).gamma() * F64(n - k + 1).gamma())
 }

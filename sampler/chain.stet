@@ -1,0 +1,65 @@
+// One Metropolis-Hastings step. The pieces' own parameters are integrated out by the model, so the
+// chain's whole state is a layout.
+
+import ../models/model { Model }
+import ../problem { Problem }
+import ./dice { Dice }
+import ./layout { Layout }
+import ./move { Move }
+import ./prior { PriorWeights }
+import ./proposal { propose, ways }
+
+pub type Outcome = nothing_proposed | rejected(Move) | accepted(Move)
+
+pub fn step<M: Model, D: Dice>(
+  edit layout: Layout,
+  model: M,
+  prior: PriorWeights,
+  edit dice: D,
+) -> Outcome fails Problem {
+  claim layout.has_rules_of(old layout)
+
+  // Only an accepted move changes the layout, and the rules then allow its reverse.
+  claim if succeeds and result is :accepted(move) {
+    (old layout).allows(move) and layout.allows(move.reverse())
+  } else {
+    identical(layout, old layout)
+  }
+
+  move = propose(layout, edit dice) else return :nothing_proposed
+  if not dice.flip(acceptance_ratio(layout, move, model, prior)) { return :rejected(move) }
+  layout.apply(move)
+  :accepted(move)
+}
+
+fn acceptance_ratio<M: Model>(layout: Layout, move: Move, model: M, prior: PriorWeights) -> F64 {
+  back = move.reverse()
+  before = layout.piece_count()
+  after = before + move.pieces_gained()
+  log_evidence_ratio = log_evidence_after(move, model) - log_evidence_after(back, model)
+
+  // Hastings' correction: a move that's proposed less often than its reverse is accepted more
+  // often.
+  correction = ways(move, before, layout.min_length) / ways(back, after, layout.min_length)
+  (log_evidence_ratio + prior.log_ratio(before, after)).exp() * correction
+}
+
+// Returns the log evidence of the pieces that the move leaves between its start and its end.
+fn log_evidence_after<M: Model>(move: Move, model: M) -> F64 {
+  Move { start, end, change, .. } = move
+  match change {
+    :remove(_) | :remove_pair(_, _) => log_evidence(model, start, end)
+    :add(at) | :slide(_, at) => log_evidence(model, start, at) + log_evidence(model, at, end)
+    :add_pair(first, second) => log_evidence(model, start, first)
+      + log_evidence(model, first, second)
+      + log_evidence(model, second, end)
+  }
+}
+
+// A NaN would reject every move, and an infinity could wall off part of the posterior. Either would
+// give a confident wrong answer.
+fn log_evidence<M: Model>(model: M, start: Int, end: Int) -> F64 {
+  value = model.log_evidence(start, end)
+  if not value.is_finite() { fail Problem.bad_evidence(start, end) }
+  value
+}
