@@ -1,3 +1,99 @@
 // Samples the ways to cut a series into pieces when the number of pieces is unknown.
+//
+//     posterior = changepoints.sample(changepoints.Counts([4, 5, 4, 6, 0, 1, 0, 0]), min_length: 2)
+//
+// Positions count from 0. A boundary, or a change, at position i means that a new piece starts with
+// value i.
 
 pub module
+
+import random
+import ./models/counts
+import ./models/measurements
+import ./models/model
+import ./posterior
+import ./problem
+import ./sampler/chain
+import ./sampler/layout { Layout }
+import ./sampler/prior { PriorWeights }
+import ./segmentation
+
+pub trait Model = model.Model
+pub type Counts = counts.Counts
+pub type CountPrior = counts.CountPrior
+pub type Measurements = measurements.Measurements
+pub type MeasurementPrior = measurements.MeasurementPrior
+pub type ChangePrior = prior.ChangePrior
+pub type Posterior = posterior.Posterior
+pub type Segmentation = segmentation.Segmentation
+pub type Piece = segmentation.Piece
+pub type Problem = problem.Problem
+
+pub data Options {
+  // Boundaries that every segmentation has to have, in any order.
+  required: List<Int> = [],
+  prior: ChangePrior = :expected_changes(1.0),
+  // How many segmentations to return.
+  samples: Int = 1000,
+  // The steps that the chain takes for each one. The default is a tenth of the series' size, and at
+  // least 200.
+  steps_per_sample: Int? = none,
+  // The steps that it takes first, to forget where it started. The default is 250 times the default
+  // for `steps_per_sample`.
+  burn_in: Int? = none,
+  // The same seed gives the same samples.
+  seed: Int = 0,
+}
+
+// Runs the chain on a series, and returns segmentations whose pieces have at least `min_length`
+// values each.
+pub fn sample<M: Model>(series: M, min_length: Int, options: Options = Options {}) -> Posterior
+    fails Problem {
+  claim if succeeds {
+    result.samples.size == options.samples and result.size == series.size()
+  }
+
+  claim if succeeds {
+    every drawn in result.samples { drawn.obeys(result.size, min_length, options.required) }
+  }
+
+  var state = Layout(series.size(), min_length, options.required)
+  weights = PriorWeights(options.prior, state)
+  Schedule { burn_in, steps_per_sample } = options.schedule(state.size)
+  var rng = random.new(options.seed), samples = List<Segmentation>()
+  spec first = state
+  advance(edit state, burn_in, series, weights, edit rng)
+  for i in 0..options.samples {
+    invariant state.has_rules_of(first) and samples.size == i
+    invariant every drawn in samples { drawn.obeys(first.size, min_length, options.required) }
+
+    advance(edit state, steps_per_sample, series, weights, edit rng)
+    samples.push(segmentation.draw(state, series, edit rng))
+  }
+
+  posterior.from_samples(state.size, samples)
+}
+
+fn advance<M: Model>(
+  edit state: Layout,
+  steps: Int,
+  series: M,
+  weights: PriorWeights,
+  edit rng: random.Rng,
+) {
+  claim state.has_rules_of(old state)
+
+  for _ in 0..steps { _ = chain.step(edit state, series, weights, edit rng) }
+}
+
+data Schedule { burn_in: Int, steps_per_sample: Int }
+
+fn Options.schedule(self, size: Size) -> Schedule fails Problem {
+  usual_steps = max(size / 10, 200)
+  steps_per_sample = @steps_per_sample else usual_steps
+  burn_in = @burn_in else (250 * usual_steps)
+  if @samples < 1 { fail :bad_setting("samples") }
+  if steps_per_sample < 1 { fail :bad_setting("steps_per_sample") }
+  if burn_in < 0 { fail :bad_setting("burn_in") }
+  Schedule { burn_in, steps_per_sample }
+}

@@ -12,6 +12,7 @@ pub type Problem =
   | measurements_too_far_apart
   | bad_setting(Text)       // The name of an option or of a prior's field.
   | bad_evidence(Int, Int)  // The piece's start and end.
+  | bad_level(Int, Int)     // The piece's start and end.
 
 pub Problem is Shown {
   fn text(self) -> Text {
@@ -26,6 +27,7 @@ pub Problem is Shown {
       :measurements_too_far_apart => "the measurements are too far apart to square their distances"
       :bad_setting(name) => "{name} is out of range"
       :bad_evidence(start, end) => "the model's log evidence from {start} to {end} isn't finite"
+      :bad_level(start, end) => "the model's level from {start} to {end} isn't finite"
     }
   }
 }

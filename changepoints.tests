@@ -1,0 +1,70 @@
+import ./sampler/exhaustive { exact_posterior, obeys }
+
+const brief = Options { samples: 20, steps_per_sample: 10, burn_in: 0 }
+const visits: List<Int> = [1, 0, 2, 6, 4, 7, 1, 3, 0, 0, 5, 2]
+
+fn edges_of(drawn: Segmentation) -> List<Int> { [0].list() + drawn.boundaries() + [drawn.size()] }
+
+test "segmentations turn up as often as the exact posterior says" {
+  (min_length, required) = each<(Int, List<Int>)>((1, []), (2, [8]))
+  series = Counts(visits)
+  options = Options { required, samples: 10_000, steps_per_sample: 40, burn_in: 1000 }
+  var seen = Map<List<Int>, Int>()
+  for drawn in sample(series, min_length, options).samples { seen.increment(edges_of(drawn)) }
+
+  for edges, chance in exact_posterior(series, min_length, required, options.prior) {
+    expect (F64(seen.get(edges) else 0) / 10_000.0).is_near(chance, 0.02)
+  }
+}
+
+type Small = Int where 0 <= it <= 12
+type FewPositions = List<Small> where it.size <= 3
+
+test "any rules are either impossible or obeyed" (
+  min_length: Small,
+  required: FewPositions,
+  seed: Int,
+) {
+  found = sample(Counts(visits), min_length, Options { ..brief, required, seed }) catch _ {
+    expect min_length == 0 or exhaustive.every_segmentation(12, min_length, required).is_empty()
+    return
+  }
+
+  expect found.samples.size == 20
+  expect found.samples.all(drawn => obeys(edges_of(drawn), 12, min_length, required))
+}
+
+test "a seed repeats its samples, and another seed gives others" {
+  first = sample(Counts(visits), 1, brief).samples
+  expect sample(Counts(visits), 1, brief).samples == first
+  expect sample(Counts(visits), 1, Options { ..brief, seed: 1 }).samples != first
+}
+
+test "burning in skips the chain's first steps" {
+  late = sample(Counts(visits), 1, Options { samples: 1, burn_in: 90, steps_per_sample: 10 })
+  slow = sample(Counts(visits), 1, Options { samples: 1, burn_in: 0, steps_per_sample: 100 })
+  expect late.samples == slow.samples
+}
+
+test "a single value is a single piece" {
+  expect sample(Measurements([2.5]), 1, brief).samples.all(drawn => edges_of(drawn) == [0, 1])
+}
+
+test "a run that makes no sense is refused" {
+  series = Counts(visits)
+  expect sample(series, 1, Options { samples: 0 }) fails :bad_setting("samples")
+  expect sample(series, 1, Options { steps_per_sample: 0 }) fails :bad_setting("steps_per_sample")
+  expect sample(series, 1, Options { burn_in: -1 }) fails :bad_setting("burn_in")
+}
+
+data NoLevel {}
+
+NoLevel is Model {
+  fn size(self) -> Size { 3 }
+  fn log_evidence(self, _start: Int, _end: Int) -> F64 { 0.0 }
+  fn draw_level(self, _start: Int, _end: Int, edit _rng: random.Rng) -> F64 { F64.nan() }
+}
+
+test "a level that isn't finite is refused" {
+  expect sample(NoLevel {}, 2, brief) fails :bad_level(0, 3)
+}

@@ -1,0 +1,52 @@
+// One sample from the chain.
+
+import random { Rng }
+import ./models/model { Model }
+import ./problem { Problem }
+import ./sampler/layout { Layout }
+
+// The values from `start` up to but not including `end`, and a level that was drawn for them.
+pub data Piece { start: Int, end: Int, level: F64 }
+
+pub type Segmentation { pub readonly pieces: List<Piece> }
+  claim @pieces.size >= 1 and @pieces[0].start == 0
+  claim every piece in @pieces { piece.start < piece.end }
+  claim every i in 1..@pieces.size { @pieces[i].start == @pieces[i - 1].end }
+
+// The number of values that it covers.
+pub fn Segmentation.size(self) -> Int { @pieces[@pieces.size - 1].end }
+
+// Returns where each piece but the first starts, in order.
+pub fn Segmentation.boundaries(self) -> List<Int> { @pieces[1..].map(piece => piece.start) }
+
+pub spec fn Segmentation.obeys(self, size: Int, min_length: Int, required: [Int]) -> Bool {
+  @pieces[@pieces.size - 1].end == size
+    and (every piece in @pieces { piece.end - piece.start >= min_length })
+    and every at in required {
+      at == size or any piece in @pieces { piece.start == at }
+    }
+}
+
+// Returns the layout's pieces, each with a newly drawn level.
+pub fn draw<M: Model>(layout: Layout, model: M, edit rng: Rng) -> Segmentation fails Problem {
+  claim if succeeds {
+    has_edges(result.pieces, layout.edges) and result.pieces.size == layout.edges.size - 1
+  }
+
+  var pieces = List<Piece>()
+  for i in 0..layout.piece_count() {
+    invariant pieces.size == i and has_edges(pieces, layout.edges)
+
+    (start, end) = (layout.edges[i], layout.edges[i + 1])
+    level = model.draw_level(start, end, edit rng)
+    if not level.is_finite() { fail :bad_level(start, end) }
+    pieces.push(Piece { start, end, level })
+  }
+
+  Segmentation { pieces }
+}
+
+pub spec fn has_edges(pieces: [Piece], edges: [Int]) -> Bool {
+  pieces.size < edges.size
+    and every i, piece in pieces { piece.start == edges[i] and piece.end == edges[i + 1] }
+}
