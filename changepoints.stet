@@ -25,6 +25,7 @@ pub type Measurements = measurements.Measurements
 pub type MeasurementPrior = measurements.MeasurementPrior
 pub type ChangePrior = prior.ChangePrior
 pub type Posterior = posterior.Posterior
+pub type PieceCount = posterior.PieceCount
 pub type Segmentation = segmentation.Segmentation
 pub type Piece = segmentation.Piece
 pub type Problem = problem.Problem

@@ -11,3 +11,47 @@ pub fn from_samples(size: Size, take samples: List<Segmentation>) -> Posterior {
 
   Posterior { size, samples }
 }
+
+pub data PieceCount { pieces: Int, chance: F64 }
+
+// Returns each number of pieces that was sampled, from fewest to most, with its probability.
+pub fn Posterior.piece_counts(self) -> List<PieceCount> {
+  sizes = @samples.map(sample => sample.pieces.size).sorted()
+  sizes
+    .chunks_by(pieces => pieces)
+    .map(run => PieceCount { pieces: run[0], chance: @share(run.size) })
+}
+
+// Returns, for each position, the probability that a new piece starts there. It's 0 at position 0,
+// and 1 at a required boundary.
+pub fn Posterior.change_chances(self) -> List<F64> {
+  var tallies = List.filled(@size, 0)
+  for sample in @samples {
+    for piece in sample.pieces[1..] { tallies[piece.start] += 1 }
+  }
+
+  tallies.map(tally => @share(tally))
+}
+
+// Returns the probability of at least one change from `start` up to but not including `end`. A
+// change can be certain even though no single position for it is.
+pub fn Posterior.change_chance_between(self, start: Int, end: Int) -> F64 {
+  @share(@samples.count(sample => sample.pieces[1..].any(piece => start <= piece.start < end)))
+}
+
+// Returns the largest difference between two runs in the chance of a piece count, or of a change at
+// one position. If runs that differ only in their seeds disagree, they need more steps.
+pub fn Posterior.disagreement(self, other: Posterior) -> F64 {
+  require other.size == @size
+
+  var count_gaps = Map<Int, F64>(), largest = 0.0
+  for count in @piece_counts() { count_gaps[count.pieces] = count.chance }
+  for count in other.piece_counts() { count_gaps.get_or_insert(count.pieces, 0.0) -= count.chance }
+  for _, gap in count_gaps { largest = max(largest, gap.abs()) }
+
+  theirs = other.change_chances()
+  for at, chance in @change_chances() { largest = max(largest, (chance - theirs[at]).abs()) }
+  largest
+}
+
+fn Posterior.share(self, tally: Int) -> F64 { F64(tally) / F64(@samples.size) }
