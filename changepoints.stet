@@ -8,6 +8,7 @@
 pub module
 
 import random
+import ./curve
 import ./models/counts
 import ./models/measurements
 import ./models/model
@@ -26,6 +27,7 @@ pub type MeasurementPrior = measurements.MeasurementPrior
 pub type ChangePrior = prior.ChangePrior
 pub type Posterior = posterior.Posterior
 pub type PieceCount = posterior.PieceCount
+pub type CurvePoint = curve.CurvePoint
 pub type Segmentation = segmentation.Segmentation
 pub type Piece = segmentation.Piece
 pub type Problem = problem.Problem

@@ -1,5 +1,7 @@
 // The samples from one run, and what they say about the series.
 
+import ./curve { CurvePoint }
+import ./problem { Problem }
 import ./segmentation { Segmentation }
 
 pub type Posterior { pub readonly size: Size, pub readonly samples: List<Segmentation> }
@@ -37,6 +39,13 @@ pub fn Posterior.change_chances(self) -> List<F64> {
 // change can be certain even though no single position for it is.
 pub fn Posterior.change_chance_between(self, start: Int, end: Int) -> F64 {
   @share(@samples.count(sample => sample.pieces[1..].any(piece => start <= piece.start < end)))
+}
+
+// Returns the mean level at each position, with a band that holds the level with probability
+// `coverage` and leaves equal tails. The band is for the level, and values scatter more widely.
+pub fn Posterior.curve(self, coverage: F64 = 0.95) -> List<CurvePoint> fails Problem {
+  if not 0.0 <= coverage <= 1.0 { fail :bad_setting("coverage") }
+  curve.average(@samples, @size, coverage)
 }
 
 // Returns the largest difference between two runs in the chance of a piece count, or of a change at

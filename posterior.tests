@@ -35,3 +35,24 @@ test "runs can disagree on where the changes are, or on how many" {
   expect apart.disagreement(posterior_with([[2, 4], []])) == 1.0
   expect posterior_with([[2, 4], []]).disagreement(apart) == 1.0
 }
+
+type Cut = Int where 1 <= it <= 5
+type FiveSamples = [List<Cut>; 5]
+
+test "the curve is the mean and quantiles of each position's levels" (cuts: FiveSamples) {
+  found = posterior_with(cuts.map(boundaries => boundaries.map(at => Int(at))))
+  (middle_half, whole) = (found.curve(0.5), found.curve(1.0))
+  expect middle_half.size == 6
+  for at in 0..6 {
+    covering =
+      found.samples.flat_map(sample => sample.pieces.filter(piece => piece.start <= at < piece.end))
+    [a, b, c, d, e] = covering.map(piece => piece.level).sorted() else panic("one piece from each")
+    expect middle_half[at].mean.is_near((a + b + c + d + e) / 5.0, 1e-12)
+    expect (middle_half[at].low, middle_half[at].high) == (b, d)
+    expect (whole[at].low, whole[at].high) == (a, e)
+  }
+}
+
+test "a coverage that isn't a probability is refused" {
+  expect posterior_with([[]]).curve(each(-0.1, 95.0, F64.nan())) fails :bad_setting("coverage")
+}
