@@ -32,6 +32,14 @@ pub type Segmentation = segmentation.Segmentation
 pub type Piece = segmentation.Piece
 pub type Problem = problem.Problem
 
+// Where the chain starts. It sheds needless boundaries easily, but from a single piece it may never
+// discover that a long series changes all the time, since no one change explains much of it. Runs
+// from both starts make a good pair for `Posterior.disagreement`.
+pub type Start = many_pieces | fewest_pieces
+
+// Shorter pieces take longer to merge, and pieces of this length soon split if they need to.
+const starting_piece_length = 8
+
 pub data Options {
   // Boundaries that every segmentation has to have, in any order.
   required: List<Int> = [],
@@ -39,11 +47,12 @@ pub data Options {
   // How many segmentations to return.
   samples: Int = 1000,
   // The steps that the chain takes for each one. The default is a tenth of the series' size, and at
-  // least 200.
+  // least 1,000.
   steps_per_sample: Int? = none,
   // The steps that it takes first, to forget where it started. The default is 250 times the default
   // for `steps_per_sample`.
   burn_in: Int? = none,
+  start: Start = :many_pieces,
   // The same seed gives the same samples.
   seed: Int = 0,
 }
@@ -65,6 +74,7 @@ pub fn sample<M: Model>(series: M, min_length: Int, options: Options = Options {
   Schedule { burn_in, steps_per_sample } = options.schedule(state.size)
   var rng = random.new(options.seed), samples = List<Segmentation>()
   spec first = state
+  if options.start is :many_pieces { state.cut_every(starting_piece_length) }
   advance(edit state, burn_in, series, weights, edit rng)
   for i in 0..options.samples {
     invariant state.has_rules_of(first) and samples.size == i
@@ -92,7 +102,7 @@ fn advance<M: Model>(
 data Schedule { burn_in: Int, steps_per_sample: Int }
 
 fn Options.schedule(self, size: Size) -> Schedule fails Problem {
-  usual_steps = max(size / 10, 200)
+  usual_steps = max(size / 10, 1000)
   steps_per_sample = @steps_per_sample else usual_steps
   burn_in = @burn_in else (250 * usual_steps)
   if @samples < 1 { fail :bad_setting("samples") }

@@ -34,6 +34,30 @@ test "any rules are either impossible or obeyed" (
   expect found.samples.all(drawn => obeys(edges_of(drawn), 12, min_length, required))
 }
 
+// Returns a series with noise of 1, whose level is 3 wherever `is_high` says so and otherwise 0.
+fn noisy(size: Size, is_high: fn(Int) -> Bool) -> Measurements {
+  var rng = random.new(7)
+  Measurements(List.filled_by(size, at => rng.normal() + if is_high(at) { 3.0 } else { 0.0 }))
+}
+
+const modest = Options { samples: 100, steps_per_sample: 200, burn_in: 100_000 }
+
+test "a long series that changes all the time isn't taken for one noisy piece" {
+  found = sample(noisy(10_000, at => at / 20 % 2 == 1), 2, modest)
+  expect found.samples.all(drawn => 480 <= drawn.pieces.size <= 600)
+}
+
+test "a series that never changes sheds its starting boundaries" {
+  expect sample(noisy(10_000, _ => false), 1, modest).change_chance_between(0, 10_000) < 0.1
+}
+
+test "a short blip in a long series is found from either start" {
+  found =
+    sample(noisy(5000, at => 2000 <= at < 2020), 2, Options { ..modest, start: each(Start.all) })
+  expect found.change_chance_between(1997, 2004) > 0.9
+  expect found.change_chance_between(2017, 2024) > 0.9
+}
+
 test "a seed repeats its samples, and another seed gives others" {
   first = sample(Counts(visits), 1, brief).samples
   expect sample(Counts(visits), 1, brief).samples == first

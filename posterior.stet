@@ -49,7 +49,7 @@ pub fn Posterior.curve(self, coverage: F64 = 0.95) -> List<CurvePoint> fails Pro
 }
 
 // Returns the largest difference between two runs in the chance of a piece count, or of a change at
-// one position. If runs that differ only in their seeds disagree, they need more steps.
+// one position. If runs that differ only in their seeds and starts disagree, they need more steps.
 pub fn Posterior.disagreement(self, other: Posterior) -> F64 {
   require other.size == @size
 

@@ -89,6 +89,25 @@ pub fn Layout.apply(edit self, move: Move) {
   }
 }
 
+// Adds boundaries this far apart, or the minimum length apart if that's more, wherever they fit.
+pub fn Layout.cut_every(edit self, length: Size) {
+  claim @has_rules_of(old self)
+
+  spacing = max(length, @min_length)
+  var index = 0
+  while index < @piece_count() {
+    invariant 0 <= index < @edges.size and @has_rules_of(old self)
+    decreases @size - @edges[index]
+
+    (start, end) = (@edges[index], @edges[index + 1])
+    if end - start >= 2 * spacing {
+      @apply(Move { index, start, end, change: :add(start + spacing) })
+    }
+
+    index += 1
+  }
+}
+
 // Whether the move starts from this layout's edges, takes away no required boundary and leaves no
 // piece too short.
 pub spec fn Layout.allows(self, move: Move) -> Bool {

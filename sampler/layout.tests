@@ -43,3 +43,15 @@ test "each move changes only its own boundaries, and its reverse undoes it" {
     expect undone.edges == before
   }
 }
+
+test "even cuts start again at each required boundary, and leave no short piece" {
+  var layout = Layout(20, each(1, 4), [9])
+  layout.cut_every(4)
+  expect layout.edges == [0, 4, 9, 13, 20]
+}
+
+test "even cuts are never closer than the minimum length" {
+  var layout = Layout(20, 6, [])
+  layout.cut_every(4)
+  expect layout.edges == [0, 6, 12, 20]
+}
