@@ -1,9 +1,31 @@
 // Laws about several calls. This file is only here for its proofs, and users can't import it.
 
+import random { Rng }
+import ./models/model { Model }
+import ./sampler/chain { step }
 import ./sampler/dice { Dice }
 import ./sampler/layout { Layout }
 import ./sampler/move { Move }
+import ./sampler/prior { PriorWeights }
 import ./sampler/proposal { propose }
+import ./segmentation { Segmentation }
+
+// No value is left out of a segmentation, or is in two of its pieces.
+pub proof fn covers_exactly_once(drawn: Segmentation, at: Int) {
+  claim drawn.pieces.count(piece => piece.start <= at < piece.end)
+    == if 0 <= at < drawn.size() { 1 } else { 0 }
+
+  prefix_covers_exactly_once(drawn, drawn.pieces.size, at)
+}
+
+proof fn prefix_covers_exactly_once(drawn: Segmentation, count: Int, at: Int) {
+  require 1 <= count <= drawn.pieces.size
+  claim drawn.pieces[count - 1].end > 0
+  claim drawn.pieces[..count].count(piece => piece.start <= at < piece.end)
+    == if 0 <= at < drawn.pieces[count - 1].end { 1 } else { 0 }
+
+  if count > 1 { prefix_covers_exactly_once(drawn, count - 1, at) }
+}
 
 pub fn reverse_undoes_move(edit layout: Layout, move: Move) {
   proved require layout.allows(move)
@@ -17,9 +39,23 @@ pub fn reverse_undoes_move(edit layout: Layout, move: Move) {
 pub fn reverse_can_be_proposed(edit layout: Layout, move: Move) -> Move? {
   proved require layout.allows(move)
   claim result == move.reverse()
+  claim never panics
 
   layout.apply(move)
   propose_on_purpose(layout, move.reverse())
+}
+
+// Whatever a step does, the chain either stays where it was or is one proposal away from there.
+pub fn step_and_go_back<M: Model>(
+  edit layout: Layout,
+  series: M,
+  weights: PriorWeights,
+  edit rng: Rng,
+) {
+  claim layout.edges == old layout.edges
+
+  :accepted(move) = step(edit layout, series, weights, edit rng) else return
+  if propose_on_purpose(layout, move.reverse()) is some(back) { layout.apply(back) }
 }
 
 // Every move that the rules allow can be proposed.

@@ -17,7 +17,12 @@ pub type Segmentation { pub readonly pieces: List<Piece> }
 pub fn Segmentation.size(self) -> Int { @pieces[@pieces.size - 1].end }
 
 // Returns where each piece but the first starts, in order.
-pub fn Segmentation.boundaries(self) -> List<Int> { @pieces[1..].map(piece => piece.start) }
+pub fn Segmentation.boundaries(self) -> List<Int> {
+  claim result.size == @pieces.size - 1
+  claim every i, at in result { at == @pieces[i].end }
+
+  @pieces[1..].map(piece => piece.start)
+}
 
 pub spec fn Segmentation.obeys(self, size: Int, min_length: Int, required: [Int]) -> Bool {
   @pieces[@pieces.size - 1].end == size
