@@ -10,6 +10,7 @@ pub module
 import random
 import ./curve
 import ./models/counts
+import ./models/gamma
 import ./models/measurements
 import ./models/model
 import ./posterior
@@ -85,6 +86,13 @@ pub fn sample<M: Model>(series: M, min_length: Int, options: Options = Options {
   }
 
   posterior.from_samples(state.size, samples)
+}
+
+// Draws from the gamma distribution, which the `draw_level` of many models needs.
+pub fn draw_gamma(shape: F64, rate: F64, edit rng: random.Rng) -> F64 {
+  require shape > 0.0 and shape.is_finite(), rate > 0.0
+
+  gamma.draw(shape, edit rng) / rate
 }
 
 fn advance<M: Model>(
