@@ -17,3 +17,15 @@
 6. In a long run, each segmentation turns up as often as my data, model and prior say it should,
    however many ways there are to move to it or away from it.
 7. Input that can't give a sound answer is refused with a reason, and is never quietly altered.
+
+## Other rules
+- Required boundaries may be in any order. Repeats, 0 and the size of the data are accepted, and add
+  nothing. They count as pieces' edges in every result, but not as changes in the prior.
+- Position 0 never has a change.
+- Besides single boundaries, the chain adds and removes two neighboring ones at once, so that it can
+  find a short blip.
+- Counts may add up to at most 10^12, since beyond that rounding would distort the odds.
+- Missing values aren't supported: a NaN or an infinity is refused with its position.
+- Measurements that are all equal, or a single one, are taken to have no noise, so their band has no
+  width unless the prior gives a `noise`.
+- Comparing runs on series of different sizes is a caller's mistake, and panics.
