@@ -20,7 +20,8 @@
 
 ## Other rules
 - Required boundaries may be in any order. Repeats, 0 and the size of the data are accepted, and add
-  nothing. They count as pieces' edges in every result, but not as changes in the prior.
+  nothing. A required boundary inside the data has a change chance of 1, but the prior doesn't count
+  it as a change.
 - Position 0 never has a change.
 - Besides single boundaries, the chain adds and removes two neighboring ones at once, so that it can
   find a short blip.
