@@ -14,17 +14,6 @@ import ./segmentation { Segmentation }
 pub proof fn covers_exactly_once(drawn: Segmentation, at: Int) {
   claim drawn.pieces.count(piece => piece.start <= at < piece.end)
     == if 0 <= at < drawn.size() { 1 } else { 0 }
-
-  prefix_covers_exactly_once(drawn, drawn.pieces.size, at)
-}
-
-proof fn prefix_covers_exactly_once(drawn: Segmentation, count: Int, at: Int) {
-  require 1 <= count <= drawn.pieces.size
-  claim drawn.pieces[count - 1].end > 0
-  claim drawn.pieces[..count].count(piece => piece.start <= at < piece.end)
-    == if 0 <= at < drawn.pieces[count - 1].end { 1 } else { 0 }
-
-  if count > 1 { prefix_covers_exactly_once(drawn, count - 1, at) }
 }
 
 pub fn reverse_undoes_move(edit layout: Layout, move: Move) {

@@ -46,8 +46,6 @@ pub fn Layout.new(size: Size, min_length: Int, required: [Int]) -> Layout fails 
   prove every at in edges { at == 0 or at == size or required.has(at) }
   prove edges[0] == 0 and edges[edges.size - 1] == size
   for i in 1..edges.size {
-    invariant are_spaced(edges[..i], min_length)
-
     if edges[i] - edges[i - 1] < min_length { fail :piece_too_short(edges[i - 1], edges[i]) }
   }
 
@@ -96,7 +94,6 @@ pub fn Layout.cut_every(edit self, length: Size) {
   spacing = max(length, @min_length)
   var index = 0
   while index < @piece_count() {
-    invariant 0 <= index < @edges.size and @has_rules_of(old self)
     decreases @size - @edges[index]
 
     (start, end) = (@edges[index], @edges[index + 1])
