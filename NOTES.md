@@ -1,12 +1,7 @@
 # Notes
 
 ## Open questions
-- SPEC.md asks for "the odds of each piece count". We take that to mean each count's probability.
-- SPEC.md doesn't say what to believe about the number of pieces before the data is seen, and the
-  answer depends on it. So it's an option, whose default expects few changes and learns from the
-  data how often they come.
-- SPEC.md doesn't say whether the bands are for the curve or for new observations. They're for the
-  curve, which is the level of the piece that each position is in.
+None.
 
 ## What must always hold
 1. Every segmentation that I get covers my data exactly once.
@@ -19,6 +14,7 @@
 7. Input that can't give a sound answer is refused with a reason, and is never quietly altered.
 
 ## Other rules
+- SPEC.md's "odds of each piece count" are probabilities.
 - Required boundaries may be in any order. Repeats, 0 and the size of the data are accepted, and add
   nothing. A required boundary inside the data has a change chance of 1, but the prior doesn't count
   it as a change.
