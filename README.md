@@ -49,7 +49,7 @@ Pass them as a third argument, as in `changepoints.Options { required: [10], see
 | `prior` | `:expected_changes(1.0)` | The number of other changes is geometric with this mean, before the minimum length rules some out. It's a weak belief, and clear data overrides it. If you know how often changes come, use `:change_chance(p)` for each position. |
 | `samples` | 1,000 | How many segmentations to return. |
 | `steps_per_sample` | a tenth of the size, and at least 1,000 | The chain's steps for each one. |
-| `burn_in` | 250 times that default | The steps before those. |
+| `burn_in` | 500 times that default | The steps before those. |
 | `start` | `:many_pieces` | Where the chain starts. The other choice is `:fewest_pieces`. |
 | `seed` | 0 | The same seed gives the same samples. |
 
@@ -102,7 +102,7 @@ Waits is Model {
 }
 ```
 
-Each step asks for the evidence of up to four pieces, so for a long series keep running totals.
+Each step asks for the evidence of up to eight pieces, so for a long series keep running totals.
 
 ## What's proved
 

@@ -50,7 +50,7 @@ pub data Options {
   // The steps that the chain takes for each one. The default is a tenth of the series' size, and at
   // least 1,000.
   steps_per_sample: Int? = none,
-  // The steps that it takes first, to forget where it started. The default is 250 times the default
+  // The steps that it takes first, to forget where it started. The default is 500 times the default
   // for `steps_per_sample`.
   burn_in: Int? = none,
   start: Start = :many_pieces,
@@ -112,7 +112,7 @@ data Schedule { burn_in: Int, steps_per_sample: Int }
 fn Options.schedule(self, size: Size) -> Schedule fails Problem {
   usual_steps = max(size / 10, 1000)
   steps_per_sample = @steps_per_sample else usual_steps
-  burn_in = @burn_in else (250 * usual_steps)
+  burn_in = @burn_in else (500 * usual_steps)
   if @samples < 1 { fail :bad_setting("samples") }
   if steps_per_sample < 1 { fail :bad_setting("steps_per_sample") }
   if burn_in < 0 { fail :bad_setting("burn_in") }

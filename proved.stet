@@ -53,33 +53,54 @@ pub fn propose_on_purpose(layout: Layout, move: Move) -> Move? {
   claim result == move
 
   var dice = LoadedDice { faces: faces_for(move, layout.min_length), used: 0 }
-  propose(layout, edit dice)
+  proposed = propose(layout, edit dice)
+  prove if move.change is :recut(from, to) {
+    proposed is some(same)
+      and same.change is :recut(taken, placed)
+      and taken == from
+      and placed == to
+  }
+
+  proposed
 }
 
-fn faces_for(move: Move, min_length: Int) -> [Int; 5] {
+fn faces_for(move: Move, min_length: Int) -> List<Int> {
   Move { index, start, change, .. } = move
   match change {
-    :add(at) => [0, index, at - start - min_length, 0, 0]
-    :remove(_) => [1, index, 0, 0, 0]
+    :add(at) => [0, index, at - start - min_length]
+    :remove(_) => [1, index]
     :slide(from, to) => {
-      (octave, offset) = faces_for_distance((to - from).abs())
+      [octave, offset] = faces_for_distance((to - from).abs())
       [2, index, Int(to > from), octave, offset]
     }
     :add_pair(first, second) => {
-      (octave, offset) = faces_for_distance(second - first - min_length + 1)
+      [octave, offset] = faces_for_distance(second - first - min_length + 1)
       [3, index, octave, offset, first - start - min_length]
     }
-    :remove_pair(_, _) => [4, index, 0, 0, 0]
+    :remove_pair(_, _) => [4, index]
+    :recut(from, to) => {
+      lowest = max(from[0] - min_length, start + min_length)
+      var faces: List<Int> = [4 + from.size, index, to.size - 1, to[0] - lowest]
+      if to.size >= 2 {
+        faces.extend(faces_for_distance(to[1] - to[0] - min_length + 1))
+      }
+
+      if to.size >= 3 {
+        faces.extend(faces_for_distance(to[2] - to[1] - min_length + 1))
+      }
+
+      faces
+    }
   }
 }
 
-fn faces_for_distance(distance: Int) -> (Int, Int) {
+fn faces_for_distance(distance: Int) -> [Int; 2] {
   octave = distance.bit_width() - 1
-  (octave, distance - (1 << octave))
+  [octave, distance - (1 << octave)]
 }
 
 // These dice show the faces that they're given, but never one that fair dice couldn't show.
-type LoadedDice { faces: [Int; 5], used: Int }
+type LoadedDice { faces: List<Int>, used: Int }
 
 LoadedDice is Dice {
   fn roll(edit self, sides: Int) -> Int {

@@ -53,6 +53,11 @@ fn log_evidence_after<M: Model>(move: Move, model: M) -> F64 {
     :add_pair(first, second) => log_evidence(model, start, first)
       + log_evidence(model, first, second)
       + log_evidence(model, second, end)
+    :recut(_, to) => {
+      var total = log_evidence(model, start, to[0])
+      for i, at in to { total += log_evidence(model, at, to.get(i + 1) else end) }
+      total
+    }
   }
 }
 

@@ -3,7 +3,7 @@
 // An edge is a position between values. Edge 0 comes before the first value and edge `size` after
 // the last, and the edges in between are the boundaries. A piece runs from one edge to the next.
 
-import ./move { Move }
+import ./move { Move, max_recut }
 import ../problem { Problem }
 
 pub type Layout {
@@ -84,6 +84,7 @@ pub fn Layout.apply(edit self, move: Move) {
       @edges.insert(inner, first)
     }
     :remove_pair(_, _) => @edges.remove_range(inner, inner + 2)
+    :recut(from, to) => @edges.replace_range(inner, inner + from.size, to)
   }
 }
 
@@ -106,7 +107,7 @@ pub fn Layout.cut_every(edit self, length: Size) {
 }
 
 // Whether the move starts from this layout's edges, takes away no required boundary and leaves no
-// piece too short.
+// piece too short. A recut also has to stay local.
 pub spec fn Layout.allows(self, move: Move) -> Bool {
   Move { index, start, end, change } = move
   @has_edge(index, start) and match change {
@@ -124,6 +125,22 @@ pub spec fn Layout.allows(self, move: Move) -> Bool {
     :remove_pair(first, second) => @has_optional_edge(index + 1, first)
       and @has_optional_edge(index + 2, second)
       and @has_edge(index + 3, end)
+    :recut(from, to) => @is_cluster(from)
+      and @is_cluster(to)
+      and (every i, at in from { @has_optional_edge(index + 1 + i, at) })
+      and @has_edge(index + 1 + from.size, end)
+      and to != from
+      and (to[0] - from[0]).abs() <= @min_length
+      and @fits(start, to[0])
+      and @fits(to[to.size - 1], end)
+  }
+}
+
+// Whether these are a few boundaries that are far enough apart, but with no room for one in
+// between.
+pub spec fn Layout.is_cluster(self, boundaries: [Int]) -> Bool {
+  1 <= boundaries.size <= max_recut and every i in 1..boundaries.size {
+    @min_length <= boundaries[i] - boundaries[i - 1] < 2 * @min_length
   }
 }
 

@@ -6,12 +6,21 @@ pub data Move { index: Int, start: Int, end: Int, change: Change }
 
 // The pair moves let a short blip appear or vanish in one step. Either of a blip's boundaries
 // explains almost nothing without the other, so a chain of single moves would rarely find it.
+//
+// A recut replaces a few close boundaries all at once. The minimum length can wedge them in the
+// wrong places, where there's no room to add or slide one, and removing one makes the fit far
+// worse.
 pub type Change =
   | add(Int)
   | remove(Int)
   | slide(Int, Int)  // From the first position to the second.
   | add_pair(Int, Int)
   | remove_pair(Int, Int)
+  | recut(List<Int>, List<Int>)  // From the first boundaries to the second.
+
+// The most boundaries that a recut takes away, or puts in their place. To raise it, have
+// `propose_recut` place more.
+pub const max_recut = 3
 
 // Returns the move that undoes this one.
 pub fn Move.reverse(self) -> Move {
@@ -21,6 +30,7 @@ pub fn Move.reverse(self) -> Move {
     :slide(from, to) => :slide(to, from)
     :add_pair(first, second) => :remove_pair(first, second)
     :remove_pair(first, second) => :add_pair(first, second)
+    :recut(from, to) => :recut(to, from)
   }
 
   Move { ..self, change }
@@ -34,5 +44,6 @@ pub fn Move.pieces_gained(self) -> Int {
     :slide(_, _) => 0
     :add_pair(_, _) => 2
     :remove_pair(_, _) => -2
+    :recut(from, to) => to.size - from.size
   }
 }

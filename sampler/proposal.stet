@@ -5,19 +5,24 @@
 
 import ./dice { Dice }
 import ./layout { Layout }
-import ./move { Move }
+import ./move { Move, max_recut }
+
+// A recut is a kind of its own for each number of boundaries that it can take away.
+const kinds = 5 + max_recut
 
 // Returns none if the dice chose a piece with no room or a boundary that's required. The chain then
 // has to stay put: rolling again would make the other moves likelier than `ways` says.
 pub fn propose<D: Dice>(layout: Layout, edit dice: D) -> Move? {
   claim if result is some(move) { layout.allows(move) }
 
-  match dice.roll(5) {
+  kind = dice.roll(kinds)
+  match kind {
     0 => propose_add(layout, edit dice)
     1 => propose_remove(layout, edit dice)
     2 => propose_slide(layout, edit dice)
     3 => propose_add_pair(layout, edit dice)
-    else => propose_remove_pair(layout, edit dice)
+    4 => propose_remove_pair(layout, edit dice)
+    else => propose_recut(layout, kind - 4, edit dice)
   }
 }
 
@@ -38,6 +43,16 @@ pub fn ways(move: Move, piece_count: Int, min_length: Int) -> F64 {
       F64(piece_count) * distance_ways(stretch + 1, limit) * F64(limit - stretch)
     }
     :remove_pair(_, _) => F64(piece_count - 2)
+    :recut(from, to) => {
+      (lowest, highest) = first_places(start, end, from[0], to.size, min_length)
+      var total = F64(piece_count - from.size) * F64(max_recut) * F64(highest - lowest + 1)
+      for i in 1..to.size {
+        limit = gap_lengths(to[i - 1], end, to.size - i, min_length)
+        total *= distance_ways(to[i] - to[i - 1] - min_length + 1, limit)
+      }
+
+      total
+    }
   }
 }
 
@@ -96,6 +111,58 @@ fn propose_remove_pair<D: Dice>(layout: Layout, edit dice: D) -> Move? {
   second = try optional_edge(layout, index + 2)
   (start, end) = (layout.edges[index], layout.edges[index + 3])
   Move { index, start, end, change: :remove_pair(first, second) }
+}
+
+fn propose_recut<D: Dice>(layout: Layout, removed: Int, edit dice: D) -> Move? {
+  if layout.piece_count() <= removed { return none }
+  min_length = layout.min_length
+  index = dice.roll(layout.piece_count() - removed)
+  (start, end) = (layout.edges[index], layout.edges[index + 1 + removed])
+  from = layout.edges[index + 1..index + 1 + removed]
+  if from.any(at => layout.required.has(at)) { return none }
+  for i in 1..removed {
+    if from[i] - from[i - 1] >= 2 * min_length { return none }
+  }
+
+  added = 1 + dice.roll(max_recut)
+  (lowest, highest) = first_places(start, end, from[0], added, min_length)
+  if highest < lowest { return none }
+  var to: List<Int> = [lowest + dice.roll(highest - lowest + 1)]
+  if added >= 2 {
+    to.push(roll_next_boundary(to[0], end, added - 1, min_length, edit dice))
+  }
+
+  if added >= 3 {
+    to.push(roll_next_boundary(to[1], end, added - 2, min_length, edit dice))
+  }
+
+  if to == from { return none }
+  Move { index, start, end, change: :recut(from, to) }
+}
+
+// Returns the lowest and the highest place for the first of `count` new boundaries. It stays within
+// the minimum length of the first old one, so the reverse recut can put that back.
+fn first_places(start: Int, end: Int, old_first: Int, count: Int, min_length: Int) -> (Int, Int) {
+  lowest = max(old_first - min_length, start + min_length)
+  highest = min(old_first + min_length, end - count * min_length)
+  (lowest, highest)
+}
+
+// Places the first of `count` more boundaries. It favors a piece of just the minimum length, which
+// is the best fit for a stretch of data that's shorter than that.
+fn roll_next_boundary<D: Dice>(
+  last: Int,
+  end: Int,
+  count: Int,
+  min_length: Int,
+  edit dice: D,
+) -> Int {
+  last + min_length - 1 + roll_distance(gap_lengths(last, end, count, min_length), edit dice)
+}
+
+// Returns how many lengths the piece after a new boundary can have, with `count` more to place.
+fn gap_lengths(last: Int, end: Int, count: Int, min_length: Int) -> Int {
+  min(room(last, end, count + 1, min_length), min_length)
 }
 
 fn optional_edge(layout: Layout, index: Int) -> Int? {

@@ -51,7 +51,7 @@ fn repeated(runs: [(Int, Int)]) -> List<Int> {
 fn passes<M: Model>(series: M, case: Case) -> Bool {
   for start in Start.all {
     for seed in 0..10 {
-      options = Options { required: case.required, start, seed }
+      options = Options { required: copy case.required, start, seed }
       if case.mistake_in(changepoints.sample(series, case.min_length, options)) is some(mistake) {
         Console.print("case {case.number}, from {start.name} with seed {seed}: {mistake}")
         return false
