@@ -50,9 +50,6 @@ pub fn Layout.new(size: Size, min_length: Int, required: [Int]) -> Layout fails 
   }
 
   prove are_spaced(edges, min_length)
-  prove every a in edges {
-    every b in edges { b <= a or b - a >= min_length }
-  }
 
   Layout { size, min_length, required: Set.of(required), edges }
 }
