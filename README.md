@@ -55,8 +55,18 @@ Pass them as a third argument, as in `changepoints.Options { required: [10], see
 
 **No fixed number of steps is enough for every series.** Run again with another seed and the other
 start, as the demo does, and look at the `disagreement`. About 0.05 is the noise in 1,000 samples. If
-it's much more, raise `steps_per_sample` and `burn_in`. A long series that changes all the time can
-trap a run from `:fewest_pieces`, so compare seeds alone for one of those.
+it's much more, raise `steps_per_sample` and `burn_in`. Agreement isn't proof, since two runs can
+fall into the same trap. These can still trap a run:
+
+- **Many shifts in a row that are closer than the minimum length.** The pieces can't follow them,
+  and the good compromises may differ in many boundaries, while a step moves at most three. Suspect
+  this when several pieces in a row have just the minimum length. More steps may not help, so lower
+  the minimum.
+- **A long series that changes all the time, from `:fewest_pieces`.** With a thousand changes or so,
+  long stretches may stay uncut, above all in measurements. Use the default start for one of those,
+  and compare seeds alone.
+- **A thousand or more changes that are close together,** from either start. A few may still be out
+  of place when the burn-in ends, so raise `burn_in`.
 
 With the defaults, 10,000 measurements take about 0.3 seconds, 100,000 about 4 seconds, and a million
 about a minute. Memory grows with the samples times their pieces, at about 50 bytes for each.
@@ -110,7 +120,8 @@ Each step asks for the evidence of up to eight pieces, so for a long series keep
   exactly once, keeps your required boundaries and has no piece under the minimum length.
 - A step that rejects its proposal, has none or fails leaves the chain's boundaries as they were.
 - After every accepted move, some rolls of the dice make the sampler propose its reverse, and that
-  restores the boundaries exactly. Every move that the rules allow can be proposed.
+  restores the boundaries exactly. Every move that the rules allow can be proposed. A move changes
+  one boundary, adds or removes a pair, or replaces up to three close ones with others nearby.
 - The check of the size, the minimum length and the required boundaries refuses them only if the
   series is empty, the minimum is under 1, or the boundaries don't fit.
 
@@ -122,6 +133,8 @@ The proofs are about calls that return, and assume that the model's functions re
   the dice from every state, and check the step's detailed balance against the exact posterior.
 - The two models' evidence and levels, against numerical integration and known means.
 - The piece counts, change chances, curve and bands, and the refusal of bad data and settings.
+- That the default steps are enough for a short series with clear shifts. On 200 drawn series of
+  three to five pieces, every chance is within 0.08 of the one from summing over every segmentation.
 - That the chain finds planted changes, in series of up to 100,000 values.
 
 A model's evidence and levels are checked at run time, and one that isn't finite fails the run.
