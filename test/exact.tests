@@ -1,3 +1,4 @@
+import changepoints { Counts }
 import ../sampler/exhaustive { exact_posterior }
 
 test "the exact chances are those from listing every segmentation" {
