@@ -1,11 +1,12 @@
 // Checks a series against its known answer, with the default steps, from both starts and ten seeds.
 
-import changepoints { Model, Options, Posterior, Start }
+import changepoints { ChangePrior, Model, Options, Posterior, Problem, Start }
 
 pub data Case {
   number: Int,
   min_length: Int = 7,
   required: List<Int> = [],
+  prior: ChangePrior = Options {}.prior,
   // Changes with a chance of at least 0.95.
   certain: List<Int>,
   // Changes with a chance near one third. Any other position may have up to 0.05.
@@ -22,11 +23,22 @@ pub fn repeated(runs: [(Int, Int)]) -> List<Int> {
 }
 
 pub fn passes<M: Model>(series: M, case: Case) -> Bool {
+  options = Options { required: copy case.required, prior: case.prior }
+  every_run_passes(case.number, series, case.min_length, options, found => case.mistake_in(found))
+}
+
+pub fn every_run_passes<M: Model>(
+  number: Int,
+  series: M,
+  min_length: Int,
+  options: Options,
+  mistake_in: fn(Posterior) -> Text? fails Problem,
+) -> Bool {
   for start in Start.all {
     for seed in 0..10 {
-      options = Options { required: copy case.required, start, seed }
-      if case.mistake_in(changepoints.sample(series, case.min_length, options)) is some(mistake) {
-        Console.print("case {case.number}, from {start.name} with seed {seed}: {mistake}")
+      found = changepoints.sample(series, min_length, Options { ..copy options, start, seed })
+      if mistake_in(found) is some(mistake) {
+        Console.print("case {number}, from {start.name} with seed {seed}: {mistake}")
         return false
       }
     }
