@@ -1,7 +1,7 @@
 // One Metropolis-Hastings step. The pieces' own parameters are integrated out by the model, so the
 // chain's whole state is a layout.
 
-import ../models/model { Model }
+import ../models/model { Model, finite_log_evidence }
 import ../problem { Problem }
 import ./dice { Dice }
 import ./layout { Layout }
@@ -48,23 +48,19 @@ fn acceptance_ratio<M: Model>(layout: Layout, move: Move, model: M, prior: Prior
 fn log_evidence_after<M: Model>(move: Move, model: M) -> F64 {
   Move { start, end, change, .. } = move
   match change {
-    :remove(_) | :remove_pair(_, _) => log_evidence(model, start, end)
-    :add(at) | :slide(_, at) => log_evidence(model, start, at) + log_evidence(model, at, end)
-    :add_pair(first, second) => log_evidence(model, start, first)
-      + log_evidence(model, first, second)
-      + log_evidence(model, second, end)
+    :remove(_) | :remove_pair(_, _) => finite_log_evidence(model, start, end)
+    :add(at) | :slide(_, at) =>
+      finite_log_evidence(model, start, at) + finite_log_evidence(model, at, end)
+    :add_pair(first, second) => finite_log_evidence(model, start, first)
+      + finite_log_evidence(model, first, second)
+      + finite_log_evidence(model, second, end)
     :recut(_, to) => {
-      var total = log_evidence(model, start, to[0])
-      for i, at in to { total += log_evidence(model, at, to.get(i + 1) else end) }
+      var total = finite_log_evidence(model, start, to[0])
+      for i, at in to {
+        total += finite_log_evidence(model, at, to.get(i + 1) else end)
+      }
+
       total
     }
   }
-}
-
-// A NaN would reject every move, and an infinity could wall off part of the posterior. Either would
-// give a confident wrong answer.
-fn log_evidence<M: Model>(model: M, start: Int, end: Int) -> F64 {
-  value = model.log_evidence(start, end)
-  if not value.is_finite() { fail Problem.bad_evidence(start, end) }
-  value
 }
