@@ -40,6 +40,13 @@ pub fn PriorWeights.log_ratio(self, before: Int, after: Int) -> F64 {
   if after < before { -total } else { total }
 }
 
+// Returns the log odds of one more change, at the possible number of pieces that's nearest to this.
+pub fn PriorWeights.log_odds_near(self, pieces: F64) -> F64 {
+  if @open_positions == 0 { return 0.0 }  // There can't be any, so the odds don't matter.
+  last = @fewest_pieces + @open_positions - 1
+  @odds_of_one_more(pieces.round().to_int_clamped(@fewest_pieces, last)).ln()
+}
+
 fn PriorWeights.odds_of_one_more(self, pieces: Int) -> F64 {
   changes = pieces - @fewest_pieces
   match @prior {

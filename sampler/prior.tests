@@ -19,3 +19,11 @@ test "a prior that isn't a distribution is refused" {
   expect PriorWeights(:change_chance(bad), layout) fails :bad_setting("change_chance")
   expect PriorWeights(:change_chance(1.0), layout) fails :bad_setting("change_chance")
 }
+
+test "the odds of one more change are taken where there can be one" {
+  weights = PriorWeights(:expected_changes(3.0), Layout(14, 2, [6, 12]))
+  expect weights.log_odds_near(4.2) == weights.log_ratio(4, 5)
+  expect weights.log_odds_near(1.0) == weights.log_ratio(3, 4)
+  expect weights.log_odds_near(100.0) == weights.log_ratio(8, 9)
+  expect PriorWeights(:expected_changes(3.0), Layout(5, 3, [])).log_odds_near(1.0).is_finite()
+}

@@ -1,0 +1,193 @@
+// Proposes the boundaries for a whole stretch of the series, about as the posterior would.
+//
+// The guide is worked out once, from the data alone. It can be rough, since the chain corrects for
+// the chance of each proposal.
+
+import arrays
+import math
+import ../models/model { Model }
+import ./dice { Dice }
+import ./layout { Layout }
+import ./prior { PriorWeights }
+import ./sums { Sum }
+
+pub type Guide { pub readonly size: Size, tables: List<Table> }
+  claim @tables.size >= 1
+  claim every table in @tables { table.rows.size == @size }
+
+// `rows[start]` has the likely lengths of a piece that starts there, longest first.
+type Table { rows: List<List<Choice>> }
+
+// `running_total` adds up the chances of this length and the longer ones. There are dozens of these
+// for each value, so they're kept small.
+data Choice { length: u32, running_total: F32 }
+
+// The part of the series that a proposal cuts anew.
+pub data Stretch { start: Int, end: Int, min_length: Int, old_boundaries: Int }
+
+// Lengths that are less likely than this are left out of a table.
+const least_chance = 1e-4
+
+// How often a boundary is placed without looking at the table. That lets the guide propose anything
+// that the rules allow, so every move has a reverse.
+const blind_chance = 0.001
+
+// The layout has to have only its required boundaries.
+pub fn Guide.new<M: Model>(model: M, layout: Layout, prior: PriorWeights) -> Guide {
+  claim if succeeds { result.size == layout.size }
+
+  // A sum asks the model about up to `width` pieces for each value, so a long series gets fewer.
+  width = max(2_000_000 / layout.size, 64)
+  var tables = List<Table>()
+  for log_odds in likely_log_odds(model, layout, prior, width / 4) {
+    tables.push(Table(model, layout, Sum { log_odds, width }))
+  }
+
+  Guide { size: layout.size, tables }
+}
+
+// A sum gives every change the same odds, but the prior may raise them with the number of changes.
+// So this looks for odds that lead to as many changes as they suppose, from below and from above. A
+// series can have two answers, such as one noisy piece and many quiet ones, and then gets both.
+fn likely_log_odds<M: Model>(
+  model: M,
+  layout: Layout,
+  prior: PriorWeights,
+  width: Int,
+) -> List<F64> {
+  claim if succeeds { result.size >= 1 }
+
+  // As at the chain's start, pieces of 8 values count as many.
+  many_pieces = F64(layout.size) / F64(max(layout.min_length, 8))
+  var low = prior.log_odds_near(1.0), high = prior.log_odds_near(many_pieces)
+  for _ in 0..4 {
+    if are_close(low, high) { break }
+    [next_low, next_high] = arrays.map(
+      [low, high],
+      log_odds => prior.log_odds_near(Sum { log_odds, width }.expected_pieces(model, layout)),
+    )
+    have_settled = are_close(low, next_low) and are_close(high, next_high)
+    (low, high) = (next_low, next_high)
+    if have_settled { break }
+  }
+
+  if are_close(low, high) { [(low + high) / 2.0] } else { [low, high] }
+}
+
+fn are_close(log_odds: F64, other: F64) -> Bool { (log_odds - other).abs() < 1.0 }
+
+fn Table.new<M: Model>(model: M, layout: Layout, sum: Sum) -> Table {
+  claim if succeeds { result.rows.size == layout.size }
+
+  var rows = List.filled(layout.size, List<Choice>()), row = List<Choice>()
+  sum.each_start(model, layout, (start, endings) => {
+    var total = 0.0
+    row.clear()
+    for ending in endings {
+      if ending.chance >= least_chance and u32.of(ending.end - start) is some(length) {
+        total += ending.chance
+        row.push(Choice { length, running_total: F32(total) })
+      }
+    }
+
+    rows[start] = copy row
+  })
+
+  Table { rows }
+}
+
+// Returns new boundaries for the stretch, placed one after another, or none if it gives up.
+pub fn Guide.cut<D: Dice>(self, stretch: Stretch, edit dice: D) -> List<Int>? {
+  table = @tables[dice.roll(@tables.size)]
+  var boundaries = List<Int>(), at = stretch.start
+  while table.next_boundary(at, stretch, edit dice) is some(next) {
+    decreases stretch.end - at
+
+    boundaries.push(next)
+    at = next
+    count = boundaries.size
+    if count > stretch.usual_count() and not dice.flip(F64(count - 1) / F64(count)) { return none }
+  }
+
+  boundaries
+}
+
+// Beyond this many boundaries, a cut's chance of being finished falls in proportion to its cost.
+// Otherwise a chain with one piece could spend all its time proposing thousands.
+fn Stretch.usual_count(self) -> Int { 2 * @old_boundaries + 4 }
+
+// Returns the log of the probability that `cut` returns these boundaries.
+pub fn Guide.log_chance(self, stretch: Stretch, boundaries: [Int]) -> F64 {
+  logs = @tables.map(table => {
+    var log = 0.0, at = stretch.start
+    for next in boundaries {
+      log += table.chance(at, next, stretch).ln()
+      at = next
+    }
+
+    log + table.chance(at, none, stretch).ln()
+  })
+
+  largest = logs.max() else panic("a guide has a table")
+  mean = math.sum_of(logs, log => (log - largest).exp()) / F64(logs.size)
+  finishing = F64(stretch.usual_count()) / F64(max(boundaries.size, stretch.usual_count()))
+  largest + (mean * finishing).ln()
+}
+
+// Returns none if the piece from `start` is the stretch's last, as it is when the chosen length
+// would leave no room for another.
+fn Table.next_boundary<D: Dice>(self, start: Int, stretch: Stretch, edit dice: D) -> Int? {
+  longest = stretch.end - start - stretch.min_length
+  if longest < stretch.min_length { return none }
+  row = @rows[start]
+  length = if row.is_empty() or dice.flip(blind_chance) {
+    longest + 1 - dice.roll(longest + 2 - stretch.min_length)
+  } else {
+    Int(choose(row, edit dice).length)
+  }
+
+  if stretch.min_length <= length <= longest { start + length } else { none }
+}
+
+// Returns the probability that `next_boundary` returns `next`.
+fn Table.chance(self, start: Int, next: Int?, stretch: Stretch) -> F64 {
+  longest = stretch.end - start - stretch.min_length
+  if longest < stretch.min_length { return 1.0 }
+  row = @rows[start]
+  blind = 1.0 / F64(longest + 2 - stretch.min_length)
+  if row.is_empty() { return blind }
+  share = if next is some(at) {
+    index = row.partition_point(choice => choice.length > at - start)
+    if row.get(index)?.length == at - start { total(row, index, index + 1) } else { 0.0 }
+  } else {
+    total(row, 0, row.partition_point(choice => choice.length > longest))
+  }
+
+  blind_chance * blind + (1.0 - blind_chance) * share / total(row, 0, row.size)
+}
+
+// Picks each choice in proportion to its chance, by halving the row.
+fn choose<D: Dice>(row: [Choice], edit dice: D) -> Choice {
+  var low = 0, high = row.size
+  while high - low > 1 {
+    decreases high - low
+
+    middle = (low + high) / 2
+    if dice.flip(total(row, low, middle) / total(row, low, high)) {
+      high = middle
+    } else {
+      low = middle
+    }
+  }
+
+  row[low]
+}
+
+// Adds up the chances in `row[low..high]`.
+fn total(row: [Choice], low: Int, high: Int) -> F64 {
+  total_before(row, high) - total_before(row, low)
+}
+
+fn total_before(row: [Choice], index: Int) -> F64 {
+  if index == 0 { 0.0 } else { F64(row[index - 1].running_total) }
+}
