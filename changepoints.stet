@@ -16,6 +16,7 @@ import ./models/model
 import ./posterior
 import ./problem
 import ./sampler/chain
+import ./sampler/guide { Guide }
 import ./sampler/layout { Layout }
 import ./sampler/prior { PriorWeights }
 import ./segmentation
@@ -47,10 +48,10 @@ pub data Options {
   prior: ChangePrior = :expected_changes(1.0),
   // How many segmentations to return.
   samples: Int = 1000,
-  // The steps that the chain takes for each one. The default is a tenth of the series' size, and at
-  // least 1,000.
+  // The steps that the chain takes for each one. The default is a thirtieth of the series' size,
+  // and at least 1,000.
   steps_per_sample: Int? = none,
-  // The steps that it takes first, to forget where it started. The default is 500 times the default
+  // The steps that it takes first, to forget where it started. The default is 200 times the default
   // for `steps_per_sample`.
   burn_in: Int? = none,
   start: Start = :many_pieces,
@@ -73,15 +74,16 @@ pub fn sample<M: Model>(series: M, min_length: Int, options: Options = Options {
   var state = Layout(series.size(), min_length, options.required)
   weights = PriorWeights(options.prior, state)
   Schedule { burn_in, steps_per_sample } = options.schedule(state.size)
+  guide = Guide(series, state, weights)
   var rng = random.new(options.seed), samples = List<Segmentation>()
   spec first = state
   if options.start is :many_pieces { state.cut_every(starting_piece_length) }
-  advance(edit state, burn_in, series, weights, edit rng)
+  advance(edit state, burn_in, series, weights, guide, edit rng)
   for i in 0..options.samples {
     invariant state.has_rules_of(first) and samples.size == i
     invariant every drawn in samples { drawn.obeys(first.size, min_length, options.required) }
 
-    advance(edit state, steps_per_sample, series, weights, edit rng)
+    advance(edit state, steps_per_sample, series, weights, guide, edit rng)
     samples.push(segmentation.draw(state, series, edit rng))
   }
 
@@ -100,19 +102,20 @@ fn advance<M: Model>(
   steps: Int,
   series: M,
   weights: PriorWeights,
+  guide: Guide,
   edit rng: random.Rng,
 ) {
   claim state.has_rules_of(old state)
 
-  for _ in 0..steps { _ = chain.step(edit state, series, weights, edit rng) }
+  for _ in 0..steps { _ = chain.step(edit state, series, weights, guide, edit rng) }
 }
 
 data Schedule { burn_in: Int, steps_per_sample: Int }
 
 fn Options.schedule(self, size: Size) -> Schedule fails Problem {
-  usual_steps = max(size / 10, 1000)
+  usual_steps = max(size / 30, 1000)
   steps_per_sample = @steps_per_sample else usual_steps
-  burn_in = @burn_in else (500 * usual_steps)
+  burn_in = @burn_in else (200 * usual_steps)
   if @samples < 1 { fail :bad_setting("samples") }
   if steps_per_sample < 1 { fail :bad_setting("steps_per_sample") }
   if burn_in < 0 { fail :bad_setting("burn_in") }

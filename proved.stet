@@ -4,6 +4,7 @@ import random { Rng }
 import ./models/model { Model }
 import ./sampler/chain { step }
 import ./sampler/dice { Dice }
+import ./sampler/guide { Guide }
 import ./sampler/layout { Layout }
 import ./sampler/move { Move }
 import ./sampler/prior { PriorWeights }
@@ -25,13 +26,13 @@ pub fn reverse_undoes_move(edit layout: Layout, move: Move) {
 }
 
 // After any move that the rules allow, there are rolls for which the sampler proposes its reverse.
-pub fn reverse_can_be_proposed(edit layout: Layout, move: Move) -> Move? {
-  proved require layout.allows(move)
+pub fn reverse_can_be_proposed(edit layout: Layout, guide: Guide, move: Move) -> Move? {
+  proved require layout.allows(move), guide.size == layout.size
   claim result == move.reverse()
   claim never panics
 
   layout.apply(move)
-  propose_on_purpose(layout, move.reverse())
+  propose_on_purpose(layout, guide, move.reverse())
 }
 
 // Whatever a step does, the chain either stays where it was or is one proposal away from there.
@@ -39,21 +40,22 @@ pub fn step_and_go_back<M: Model>(
   edit layout: Layout,
   series: M,
   weights: PriorWeights,
+  guide: Guide,
   edit rng: Rng,
 ) {
   claim layout.edges == old layout.edges
 
-  :accepted(move) = step(edit layout, series, weights, edit rng) else return
-  if propose_on_purpose(layout, move.reverse()) is some(back) { layout.apply(back) }
+  :accepted(move) = step(edit layout, series, weights, guide, edit rng) else return
+  if propose_on_purpose(layout, guide, move.reverse()) is some(back) { layout.apply(back) }
 }
 
 // Every move that the rules allow can be proposed.
-pub fn propose_on_purpose(layout: Layout, move: Move) -> Move? {
+pub fn propose_on_purpose(layout: Layout, guide: Guide, move: Move) -> Move? {
   proved require layout.allows(move)
   claim result == move
 
-  var dice = LoadedDice { faces: faces_for(move, layout.min_length), used: 0 }
-  proposed = propose(layout, edit dice)
+  var dice = LoadedDice { faces: faces_for(move, layout.min_length) }
+  proposed = propose(layout, guide, edit dice)
   prove if move.change is :recut(from, to) {
     proposed is some(same)
       and same.change is :recut(taken, placed)
@@ -65,7 +67,7 @@ pub fn propose_on_purpose(layout: Layout, move: Move) -> Move? {
 }
 
 fn faces_for(move: Move, min_length: Int) -> List<Int> {
-  Move { index, start, change, .. } = move
+  Move { index, start, end, change } = move
   match change {
     :add(at) => [0, index, at - start - min_length]
     :remove(_) => [1, index]
@@ -79,17 +81,8 @@ fn faces_for(move: Move, min_length: Int) -> List<Int> {
     }
     :remove_pair(_, _) => [4, index]
     :recut(from, to) => {
-      lowest = max(from[0] - min_length, start + min_length)
-      var faces: List<Int> = [4 + from.size, index, to.size - 1, to[0] - lowest]
-      if to.size >= 2 {
-        faces.extend(faces_for_distance(to[1] - to[0] - min_length + 1))
-      }
-
-      if to.size >= 3 {
-        faces.extend(faces_for_distance(to[2] - to[1] - min_length + 1))
-      }
-
-      faces
+      [octave, offset] = faces_for_distance(from.size + 1)
+      [5, octave, offset, 0, index, 0, 0].list() + to.map(at => end - min_length + 1 - at) + [0]
     }
   }
 }
@@ -100,13 +93,16 @@ fn faces_for_distance(distance: Int) -> [Int; 2] {
 }
 
 // These dice show the faces that they're given, but never one that fair dice couldn't show.
-type LoadedDice { faces: List<Int>, used: Int }
+type LoadedDice { faces: List<Int> }
 
 LoadedDice is Dice {
+  spec fn loaded(self) -> [Int] { @faces }
+
   fn roll(edit self, sides: Int) -> Int {
-    @used += 1
-    if @faces.get(@used - 1) is some(face) and 0 <= face < sides { face } else { 0 }
+    face = @faces.first() else return 0
+    @faces.remove(0)
+    if 0 <= face < sides { face } else { 0 }
   }
 
-  fn flip(edit self, _probability: F64) -> Bool { true }
+  fn flip(edit self, probability: F64) -> Bool { probability > 0.0 }
 }

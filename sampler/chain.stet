@@ -4,10 +4,11 @@
 import ../models/model { Model, finite_log_evidence }
 import ../problem { Problem }
 import ./dice { Dice }
+import ./guide { Guide }
 import ./layout { Layout }
 import ./move { Move }
 import ./prior { PriorWeights }
-import ./proposal { propose, ways }
+import ./proposal { log_ways, propose }
 
 pub type Outcome = nothing_proposed | rejected(Move) | accepted(Move)
 
@@ -15,6 +16,7 @@ pub fn step<M: Model, D: Dice>(
   edit layout: Layout,
   model: M,
   prior: PriorWeights,
+  guide: Guide,
   edit dice: D,
 ) -> Outcome fails Problem {
   claim layout.has_rules_of(old layout)
@@ -26,13 +28,19 @@ pub fn step<M: Model, D: Dice>(
     identical(layout, old layout)
   }
 
-  move = propose(layout, edit dice) else return :nothing_proposed
-  if not dice.flip(acceptance_ratio(layout, move, model, prior)) { return :rejected(move) }
+  move = propose(layout, guide, edit dice) else return :nothing_proposed
+  if not dice.flip(acceptance_ratio(layout, move, model, prior, guide)) { return :rejected(move) }
   layout.apply(move)
   :accepted(move)
 }
 
-fn acceptance_ratio<M: Model>(layout: Layout, move: Move, model: M, prior: PriorWeights) -> F64 {
+fn acceptance_ratio<M: Model>(
+  layout: Layout,
+  move: Move,
+  model: M,
+  prior: PriorWeights,
+  guide: Guide,
+) -> F64 {
   back = move.reverse()
   before = layout.piece_count()
   after = before + move.pieces_gained()
@@ -40,8 +48,8 @@ fn acceptance_ratio<M: Model>(layout: Layout, move: Move, model: M, prior: Prior
 
   // Hastings' correction: a move that's proposed less often than its reverse is accepted more
   // often.
-  correction = ways(move, before, layout.min_length) / ways(back, after, layout.min_length)
-  (log_evidence_ratio + prior.log_ratio(before, after)).exp() * correction
+  correction = log_ways(move, before, layout, guide) - log_ways(back, after, layout, guide)
+  (log_evidence_ratio + prior.log_ratio(before, after) + correction).exp()
 }
 
 // Returns the log evidence of the pieces that the move leaves between its start and its end.
@@ -55,7 +63,7 @@ fn log_evidence_after<M: Model>(move: Move, model: M) -> F64 {
       + finite_log_evidence(model, first, second)
       + finite_log_evidence(model, second, end)
     :recut(_, to) => {
-      var total = finite_log_evidence(model, start, to[0])
+      var total = finite_log_evidence(model, start, to.first() else end)
       for i, at in to {
         total += finite_log_evidence(model, at, to.get(i + 1) else end)
       }

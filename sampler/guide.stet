@@ -7,7 +7,7 @@ import arrays
 import math
 import ../models/model { Model }
 import ./dice { Dice }
-import ./layout { Layout }
+import ./layout { Layout, are_spaced }
 import ./prior { PriorWeights }
 import ./sums { Sum }
 
@@ -23,7 +23,8 @@ type Table { rows: List<List<Choice>> }
 data Choice { length: u32, running_total: F32 }
 
 // The part of the series that a proposal cuts anew.
-pub data Stretch { start: Int, end: Int, min_length: Int, old_boundaries: Int }
+pub data Stretch { start: Int, end: Int, min_length: Int, old_boundaries: Size }
+  where min_length >= 1
 
 // Lengths that are less likely than this are left out of a table.
 const least_chance = 1e-4
@@ -98,19 +99,59 @@ fn Table.new<M: Model>(model: M, layout: Layout, sum: Sum) -> Table {
 
 // Returns new boundaries for the stretch, placed one after another, or none if it gives up.
 pub fn Guide.cut<D: Dice>(self, stretch: Stretch, edit dice: D) -> List<Int>? {
+  claim if result is some(boundaries) { stretch.fits(boundaries) }
+
+  // Loaded dice can make it place any boundaries that fit, blindly.
+  spec faces = (old dice).loaded()
+  claim if stretch.is_spelled_by(faces) {
+    result is some(boundaries)
+      and boundaries.size == faces.size - 2
+      and stretch.follows(boundaries, faces)
+  }
+
   table = @tables[dice.roll(@tables.size)]
   var boundaries = List<Int>(), at = stretch.start
-  while table.next_boundary(at, stretch, edit dice) is some(next) {
+  loop {
+    invariant at == (boundaries.last() else stretch.start) and stretch.fits(boundaries)
+    invariant if stretch.is_spelled_by(faces) {
+      boundaries.size <= faces.size - 2
+        and stretch.follows(boundaries, faces)
+        and dice.loaded() == faces[boundaries.size + 1..]
+    }
+
     decreases stretch.end - at
 
+    next = table.next_boundary(at, stretch, edit dice) else return boundaries
     boundaries.push(next)
     at = next
     count = boundaries.size
     if count > stretch.usual_count() and not dice.flip(F64(count - 1) / F64(count)) { return none }
   }
-
-  boundaries
 }
+
+pub spec fn Stretch.fits(self, boundaries: [Int]) -> Bool {
+  are_spaced(boundaries, @min_length)
+    and every at in boundaries { @start + @min_length <= at <= @end - @min_length }
+}
+
+// Whether the faces pick the first table, then boundaries that fit, and then the stretch's end.
+pub spec fn Stretch.is_spelled_by(self, faces: [Int]) -> Bool {
+  faces.size >= 2
+    and faces[0] == 0
+    and faces[faces.size - 1] == 0
+    and every i in 1..faces.size - 1 {
+      faces[i] >= 1
+        and @place(faces[i]) >= @min_length + if i == 1 { @start } else { @place(faces[i - 1]) }
+    }
+}
+
+// Whether these are the first of the boundaries that the faces pick.
+pub spec fn Stretch.follows(self, boundaries: [Int], faces: [Int]) -> Bool {
+  boundaries.size < faces.size and every i, at in boundaries { at == @place(faces[i + 1]) }
+}
+
+// Where a blind roll of this face puts a boundary.
+pub spec fn Stretch.place(self, face: Int) -> Int { @end - @min_length + 1 - face }
 
 // Beyond this many boundaries, a cut's chance of being finished falls in proportion to its cost.
 // Otherwise a chain with one piece could spend all its time proposing thousands.

@@ -3,7 +3,7 @@
 // An edge is a position between values. Edge 0 comes before the first value and edge `size` after
 // the last, and the edges in between are the boundaries. A piece runs from one edge to the next.
 
-import ./move { Move, max_recut }
+import ./move { Move }
 import ../problem { Problem }
 
 pub type Layout {
@@ -64,6 +64,9 @@ pub spec fn leave_room(required: [Int], size: Int, min_length: Int) -> Bool {
 
 pub fn Layout.piece_count(self) -> Int { @edges.size - 1 }
 
+// Whether every layout with these rules has an edge here.
+pub fn Layout.is_fixed(self, at: Int) -> Bool { at == 0 or at == @size or @required.has(at) }
+
 pub fn Layout.apply(edit self, move: Move) {
   proved require @allows(move)
 
@@ -104,7 +107,7 @@ pub fn Layout.cut_every(edit self, length: Size) {
 }
 
 // Whether the move starts from this layout's edges, takes away no required boundary and leaves no
-// piece too short. A recut also has to stay local.
+// piece too short.
 pub spec fn Layout.allows(self, move: Move) -> Bool {
   Move { index, start, end, change } = move
   @has_edge(index, start) and match change {
@@ -122,22 +125,11 @@ pub spec fn Layout.allows(self, move: Move) -> Bool {
     :remove_pair(first, second) => @has_optional_edge(index + 1, first)
       and @has_optional_edge(index + 2, second)
       and @has_edge(index + 3, end)
-    :recut(from, to) => @is_cluster(from)
-      and @is_cluster(to)
-      and (every i, at in from { @has_optional_edge(index + 1 + i, at) })
+    :recut(from, to) => (every i, at in from { @has_optional_edge(index + 1 + i, at) })
       and @has_edge(index + 1 + from.size, end)
       and to != from
-      and (to[0] - from[0]).abs() <= @min_length
-      and @fits(start, to[0])
-      and @fits(to[to.size - 1], end)
-  }
-}
-
-// Whether these are a few boundaries that are far enough apart, but with no room for one in
-// between.
-pub spec fn Layout.is_cluster(self, boundaries: [Int]) -> Bool {
-  1 <= boundaries.size <= max_recut and every i in 1..boundaries.size {
-    @min_length <= boundaries[i] - boundaries[i - 1] < 2 * @min_length
+      and are_spaced(to, @min_length)
+      and every at in to { @fits(start, at) and @fits(at, end) }
   }
 }
 
@@ -147,6 +139,11 @@ pub spec fn Layout.has_edge(self, index: Int, at: Int) -> Bool {
 
 pub spec fn Layout.has_optional_edge(self, index: Int, at: Int) -> Bool {
   @has_edge(index, at) and not @required.has(@edges[index])
+}
+
+// Whether there are edges at these indexes, with no required one in between.
+pub spec fn Layout.is_free_between(self, first: Int, last: Int) -> Bool {
+  0 <= first and last < @edges.size and every i in first + 1..last { not @required.has(@edges[i]) }
 }
 
 pub spec fn Layout.fits(self, start: Int, end: Int) -> Bool { end - start >= @min_length }

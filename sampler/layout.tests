@@ -34,6 +34,7 @@ test "each move changes only its own boundaries, and its reverse undoes it" {
     (Move { index: 1, start: 4, end: 20, change: :add(9) }, [0, 4, 9, 20]),
     (Move { index: 1, start: 4, end: 20, change: :recut([9], [7, 10, 12]) }, [0, 4, 7, 10, 12, 20]),
     (Move { index: 2, start: 7, end: 20, change: :recut([10, 12], [11]) }, [0, 4, 7, 11, 20]),
+    (Move { index: 1, start: 4, end: 20, change: :recut([7, 11], []) }, [0, 4, 20]),
   ]
 
   for (move, edges) in moves {

@@ -7,9 +7,9 @@ pub data Move { index: Int, start: Int, end: Int, change: Change }
 // The pair moves let a short blip appear or vanish in one step. Either of a blip's boundaries
 // explains almost nothing without the other, so a chain of single moves would rarely find it.
 //
-// A recut replaces a few close boundaries all at once. The minimum length can wedge them in the
-// wrong places, where there's no room to add or slide one, and removing one makes the fit far
-// worse.
+// A recut adds, removes and slides any number of boundaries in a row, all at once. Where the data
+// shifts faster than pieces may, the good segmentations differ in many boundaries, and changing
+// only some of those makes the fit far worse.
 pub type Change =
   | add(Int)
   | remove(Int)
@@ -17,10 +17,6 @@ pub type Change =
   | add_pair(Int, Int)
   | remove_pair(Int, Int)
   | recut(List<Int>, List<Int>)  // From the first boundaries to the second.
-
-// The most boundaries that a recut takes away, or puts in their place. To raise it, have
-// `propose_recut` place more.
-pub const max_recut = 3
 
 // Returns the move that undoes this one.
 pub fn Move.reverse(self) -> Move {

@@ -1,36 +1,38 @@
 // Picks a move at random, and says how unlikely that pick was.
 //
-// A move is picked by a few rolls of the dice, and each move has just one series of rolls. `ways`
-// multiplies the sides of those dice, so a change to how a move is picked has to be made there too.
+// A move is picked by a few rolls of the dice, and `log_ways` multiplies the sides of those dice.
+// So a change to how a move is picked has to be made there too.
 
 import ./dice { Dice }
+import ./guide { Guide, Stretch }
 import ./layout { Layout }
-import ./move { Move, max_recut }
+import ./move { Move }
 
-// A recut is a kind of its own for each number of boundaries that it can take away.
-const kinds = 5 + max_recut
+const kinds = 6
 
 // Returns none if the dice chose a piece with no room or a boundary that's required. The chain then
-// has to stay put: rolling again would make the other moves likelier than `ways` says.
-pub fn propose<D: Dice>(layout: Layout, edit dice: D) -> Move? {
+// has to stay put: rolling again would make the other moves likelier than `log_ways` says.
+pub fn propose<D: Dice>(layout: Layout, guide: Guide, edit dice: D) -> Move? {
   claim if result is some(move) { layout.allows(move) }
 
-  kind = dice.roll(kinds)
-  match kind {
+  match dice.roll(kinds) {
     0 => propose_add(layout, edit dice)
     1 => propose_remove(layout, edit dice)
     2 => propose_slide(layout, edit dice)
     3 => propose_add_pair(layout, edit dice)
     4 => propose_remove_pair(layout, edit dice)
-    else => propose_recut(layout, kind - 4, edit dice)
+    else => propose_recut(layout, guide, edit dice)
   }
 }
 
-// A move has one chance in this many of being proposed, once its kind has been chosen. The kinds
-// are equally likely, so they cancel out when a move is compared with its reverse.
-pub fn ways(move: Move, piece_count: Int, min_length: Int) -> F64 {
+// Once its kind has been chosen, a move has one chance in so many of being proposed, and this is
+// the log of that number. The kinds are equally likely, so they cancel out when a move is compared
+// with its reverse. The layout only gives the rules, so it needn't be the one that the move starts
+// from.
+pub fn log_ways(move: Move, piece_count: Int, layout: Layout, guide: Guide) -> F64 {
   Move { start, end, change, .. } = move
-  match change {
+  min_length = layout.min_length
+  ways = match change {
     :add(_) => F64(piece_count) * F64(room(start, end, 2, min_length))
     :remove(_) => F64(piece_count - 1)
     :slide(from, to) => {
@@ -44,16 +46,14 @@ pub fn ways(move: Move, piece_count: Int, min_length: Int) -> F64 {
     }
     :remove_pair(_, _) => F64(piece_count - 2)
     :recut(from, to) => {
-      (lowest, highest) = first_places(start, end, from[0], to.size, min_length)
-      var total = F64(piece_count - from.size) * F64(max_recut) * F64(highest - lowest + 1)
-      for i in 1..to.size {
-        limit = gap_lengths(to[i - 1], end, to.size - i, min_length)
-        total *= distance_ways(to[i] - to[i - 1] - min_length + 1, limit)
-      }
-
-      total
+      stretch = Stretch { start, end, min_length, old_boundaries: from.size }
+      fixed_ends = Int(layout.is_fixed(start)) + Int(layout.is_fixed(end))
+      return -stretch_chance(from.size + 1, piece_count, fixed_ends).ln()
+        - guide.log_chance(stretch, to)
     }
   }
+
+  ways.ln()
 }
 
 // Returns how many lengths one part can have when a piece is cut into this many parts. It's less
@@ -113,56 +113,75 @@ fn propose_remove_pair<D: Dice>(layout: Layout, edit dice: D) -> Move? {
   Move { index, start, end, change: :remove_pair(first, second) }
 }
 
-fn propose_recut<D: Dice>(layout: Layout, removed: Int, edit dice: D) -> Move? {
-  if layout.piece_count() <= removed { return none }
-  min_length = layout.min_length
-  index = dice.roll(layout.piece_count() - removed)
-  (start, end) = (layout.edges[index], layout.edges[index + 1 + removed])
-  from = layout.edges[index + 1..index + 1 + removed]
-  if from.any(at => layout.required.has(at)) { return none }
-  for i in 1..removed {
-    if from[i] - from[i - 1] >= 2 * min_length { return none }
-  }
-
-  added = 1 + dice.roll(max_recut)
-  (lowest, highest) = first_places(start, end, from[0], added, min_length)
-  if highest < lowest { return none }
-  var to: List<Int> = [lowest + dice.roll(highest - lowest + 1)]
-  if added >= 2 {
-    to.push(roll_next_boundary(to[0], end, added - 1, min_length, edit dice))
-  }
-
-  if added >= 3 {
-    to.push(roll_next_boundary(to[1], end, added - 2, min_length, edit dice))
-  }
-
+fn propose_recut<D: Dice>(layout: Layout, guide: Guide, edit dice: D) -> Move? {
+  (index, last) = try roll_stretch(layout, edit dice)
+  (start, end) = (layout.edges[index], layout.edges[last])
+  from = layout.edges[index + 1..last]
+  stretch = Stretch { start, end, min_length: layout.min_length, old_boundaries: from.size }
+  to = try guide.cut(stretch, edit dice)
   if to == from { return none }
   Move { index, start, end, change: :recut(from, to) }
 }
 
-// Returns the lowest and the highest place for the first of `count` new boundaries. It stays within
-// the minimum length of the first old one, so the reverse recut can put that back.
-fn first_places(start: Int, end: Int, old_first: Int, count: Int, min_length: Int) -> (Int, Int) {
-  lowest = max(old_first - min_length, start + min_length)
-  highest = min(old_first + min_length, end - count * min_length)
-  (lowest, highest)
+// Returns the indexes of the edges around some pieces in a row, with no required one in between.
+fn roll_stretch<D: Dice>(layout: Layout, edit dice: D) -> (Int, Int)? {
+  reach = roll_distance(reach_limit(layout.piece_count()), edit dice)
+  if dice.roll(rarity(reach)) != 0 { return none }
+  piece = dice.roll(layout.piece_count())
+  grow_stretch(layout, piece, reach, prefers_right: dice.roll(2) == 0)
 }
 
-// Places the first of `count` more boundaries. It favors a piece of just the minimum length, which
-// is the best fit for a stretch of data that's shorter than that.
-fn roll_next_boundary<D: Dice>(
-  last: Int,
-  end: Int,
-  count: Int,
-  min_length: Int,
-  edit dice: D,
-) -> Int {
-  last + min_length - 1 + roll_distance(gap_lengths(last, end, count, min_length), edit dice)
+// A reach is how many pieces a recut sets out to replace. It may be more than there are, so that
+// the whole series gets a fair share of tries.
+fn reach_limit(piece_count: Int) -> Int { 2 * piece_count }
+
+// Only one in this many recuts with this reach goes ahead, so each octave costs about the same.
+fn rarity(reach: Int) -> Int { (1 << (reach.bit_width() - 1)).ceil_div(10) }
+
+// A stretch grows one way from `piece`, and the other way once it meets a fixed edge. So the pieces
+// beside a fixed edge are recut as often as the others.
+fn grow_stretch(layout: Layout, piece: Int, reach: Int, prefers_right: Bool) -> (Int, Int) {
+  proved require 0 <= piece < layout.piece_count()
+  claim 0 <= result.0 < result.1 <= layout.piece_count()
+    and layout.is_free_between(result.0, result.1)
+
+  spec has_room = prefers_right and reach >= 1 and layout.is_free_between(piece, piece + reach)
+  claim if has_room { result == (piece, piece + reach) }
+
+  var first = piece, last = piece + 1
+  while last - first < reach {
+    invariant 0 <= first <= piece < last <= layout.piece_count()
+      and layout.is_free_between(first, last)
+    invariant if has_room { first == piece and last <= piece + reach }
+    decreases reach - (last - first)
+
+    has_left = not layout.is_fixed(layout.edges[first])
+    has_right = not layout.is_fixed(layout.edges[last])
+    if not (has_left or has_right) { break }
+    if has_right and (prefers_right or not has_left) { last += 1 } else { first -= 1 }
+  }
+
+  (first, last)
 }
 
-// Returns how many lengths the piece after a new boundary can have, with `count` more to place.
-fn gap_lengths(last: Int, end: Int, count: Int, min_length: Int) -> Int {
-  min(room(last, end, count + 1, min_length), min_length)
+// Returns the chance that a recut goes ahead on a given `span` pieces in a row.
+fn stretch_chance(span: Int, piece_count: Int, fixed_ends: Int) -> F64 {
+  // Between two fixed edges, any longer reach gives the same stretch.
+  limit = reach_limit(piece_count)
+  longest = if fixed_ends == 2 { limit } else { span }
+  var of_reach = 0.0, reach = span
+  while reach <= longest {
+    decreases longest - reach
+
+    next_octave = min(1 << reach.bit_width(), longest + 1)
+    of_reach += F64(next_octave - reach) / (distance_ways(reach, limit) * F64(rarity(reach)))
+    reach = next_octave
+  }
+
+  // It can grow toward a fixed end from any of its pieces, but toward a free one only from the
+  // farthest.
+  origins = fixed_ends * span + 2 - fixed_ends
+  of_reach * F64(origins) / (2.0 * F64(piece_count))
 }
 
 fn optional_edge(layout: Layout, index: Int) -> Int? {
