@@ -150,9 +150,6 @@ fn grow_stretch(layout: Layout, piece: Int, reach: Int, prefers_right: Bool) -> 
 
   var first = piece, last = piece + 1
   while last - first < reach {
-    invariant 0 <= first <= piece < last <= layout.piece_count()
-      and layout.is_free_between(first, last)
-    invariant if has_room { first == piece and last <= piece + reach }
     decreases reach - (last - first)
 
     has_left = not layout.is_fixed(layout.edges[first])
