@@ -3,7 +3,6 @@
 // The guide is worked out once, from the data alone. It can be rough, since the chain corrects for
 // the chance of each proposal.
 
-import arrays
 import math
 import ../models/model { Model }
 import ./dice { Dice }
@@ -63,10 +62,8 @@ fn likely_log_odds<M: Model>(
   var low = prior.log_odds_near(1.0), high = prior.log_odds_near(many_pieces)
   for _ in 0..4 {
     if are_close(low, high) { break }
-    [next_low, next_high] = arrays.map(
-      [low, high],
-      log_odds => prior.log_odds_near(Sum { log_odds, width }.expected_pieces(model, layout)),
-    )
+    next_low = prior.log_odds_near(Sum { log_odds: low, width }.expected_pieces(model, layout))
+    next_high = prior.log_odds_near(Sum { log_odds: high, width }.expected_pieces(model, layout))
     have_settled = are_close(low, next_low) and are_close(high, next_high)
     (low, high) = (next_low, next_high)
     if have_settled { break }
