@@ -20,8 +20,10 @@ None.
   it as a change.
 - Position 0 never has a change.
 - Besides single boundaries, the chain adds and removes two neighboring ones at once, so that it can
-  find a short blip. It also recuts up to three close ones at once, so that the minimum length can't
-  wedge them beside a real change.
+  find a short blip. It also recuts any number in a row at once, up to the whole series, so that the
+  minimum length can't hold them in a poor compromise.
+- Evidence that isn't finite can fail a run before its first step, for a piece that no sample would
+  have had.
 - Counts may add up to at most 10^12, since beyond that rounding would distort the odds.
 - Missing values aren't supported: a NaN or an infinity is refused with its position.
 - Measurements that are all equal, or a single one, are taken to have no noise, so their band has no

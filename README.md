@@ -48,28 +48,36 @@ Pass them as a third argument, as in `changepoints.Options { required: [10], see
 | `required` | `[]` | Boundaries that every segmentation keeps. |
 | `prior` | `:expected_changes(1.0)` | The number of other changes is geometric with this mean, before the minimum length rules some out. It's a weak belief, and clear data overrides it. If you know how often changes come, use `:change_chance(p)` for each position. |
 | `samples` | 1,000 | How many segmentations to return. |
-| `steps_per_sample` | a tenth of the size, and at least 1,000 | The chain's steps for each one. |
-| `burn_in` | 500 times that default | The steps before those. |
+| `steps_per_sample` | a thirtieth of the size, and at least 1,000 | The chain's steps for each one. |
+| `burn_in` | 200 times that default | The steps before those. |
 | `start` | `:many_pieces` | Where the chain starts. The other choice is `:fewest_pieces`. |
 | `seed` | 0 | The same seed gives the same samples. |
+
+Before it starts, `sample` sums roughly over the ways to cut the series. The chain uses those sums to
+propose new boundaries for a whole stretch at once, so short promotions, seasons and other shifts
+that are faster than the minimum length don't hold it in a poor compromise. Rough sums can slow the
+chain down, but don't change its long-run answer.
 
 **No fixed number of steps is enough for every series.** Run again with another seed and the other
 start, as the demo does, and look at the `disagreement`. About 0.05 is the noise in 1,000 samples. If
 it's much more, raise `steps_per_sample` and `burn_in`. Agreement isn't proof, since two runs can
-fall into the same trap. These can still trap a run:
+fall into the same trap. These can still trap a run, or slow it down:
 
-- **Many shifts in a row that are closer than the minimum length.** The pieces can't follow them,
-  and the good compromises may differ in many boundaries, while a step moves at most three. Suspect
-  this when several pieces in a row have just the minimum length. More steps may not help, so lower
-  the minimum.
-- **A long series that changes all the time, from `:fewest_pieces`.** With a thousand changes or so,
-  long stretches may stay uncut, above all in measurements. Use the default start for one of those,
-  and compare seeds alone.
-- **A thousand or more changes that are close together,** from either start. A few may still be out
-  of place when the burn-in ends, so raise `burn_in`.
+- **A long series with two very different explanations,** such as measurements that could be one
+  noisy piece or thousands of quiet ones. A run may keep to the wrong one for some or all of its
+  samples, or misjudge their odds if they're close. This has shown up at 100,000 values, from either
+  start. Compare the two starts' `piece_counts()`, and raise `burn_in`.
+- **Faint or gradual changes in a long series.** Beyond about 1,400 values, the sums keep only the
+  likeliest ends for each piece, down to 64 from about 30,000 values. What they miss is left to moves
+  of one or two boundaries, which are slower and which the minimum length can wedge. With hundreds of
+  such changes, runs have differed by up to 0.2.
+- **A thousand pieces or more.** Each boundary gets few steps, so its chance is noisier. Runs have
+  differed by up to 0.2 with 1,000 pieces, and 0.4 with 10,000. Raise `steps_per_sample`.
 
-With the defaults, 10,000 measurements take about 0.3 seconds, 100,000 about 4 seconds, and a million
-about a minute. Memory grows with the samples times their pieces, at about 50 bytes for each.
+With the defaults, up to 10,000 measurements take 0.5 to 2.5 seconds, 100,000 take 5 to 10 seconds,
+and a million take one to two minutes. Counts take about half as long. About a third of the time goes
+to the sums, and asking for fewer steps doesn't save that. The sums usually take 100 to 500 bytes for
+each value, and the samples about 50 bytes for each of their pieces.
 
 ## Models
 
@@ -112,7 +120,8 @@ Waits is Model {
 }
 ```
 
-Each step asks for the evidence of up to eight pieces, so for a long series keep running totals.
+A run asks for the evidence of millions of pieces, so for a long series keep running totals. It only
+asks about pieces that the minimum length and the required boundaries allow.
 
 ## What's proved
 
@@ -121,7 +130,7 @@ Each step asks for the evidence of up to eight pieces, so for a long series keep
 - A step that rejects its proposal, has none or fails leaves the chain's boundaries as they were.
 - After every accepted move, some rolls of the dice make the sampler propose its reverse, and that
   restores the boundaries exactly. Every move that the rules allow can be proposed. A move changes
-  one boundary, adds or removes a pair, or replaces up to three close ones with others nearby.
+  one boundary, adds or removes a pair, or replaces any number in a row with others.
 - The check of the size, the minimum length and the required boundaries refuses them only if the
   series is empty, the minimum is under 1, or the boundaries don't fit.
 
@@ -131,10 +140,14 @@ The proofs are about calls that return, and assume that the model's functions re
 
 - That segmentations turn up as often as they should. On small series, the tests try every roll of
   the dice from every state, and check the step's detailed balance against the exact posterior.
+- The sums, against listing every segmentation, and the chance of each proposal made from them.
 - The two models' evidence and levels, against numerical integration and known means.
 - The piece counts, change chances, curve and bands, and the refusal of bad data and settings.
 - That the default steps are enough for a short series with clear shifts. On 200 drawn series of
   three to five pieces, every chance is within 0.08 of the one from summing over every segmentation.
+- That they're enough when the data shifts faster than pieces can follow. The same 0.08 holds on 100
+  drawn series of promotions, waves, short runs and repeating patterns, of a few hundred values.
+  Twenty years of seasonal counts, with each new year required, are within 0.1.
 - That the chain finds planted changes, in series of up to 100,000 values.
 
 A model's evidence and levels are checked at run time, and one that isn't finite fails the run.

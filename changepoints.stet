@@ -34,9 +34,9 @@ pub type Segmentation = segmentation.Segmentation
 pub type Piece = segmentation.Piece
 pub type Problem = problem.Problem
 
-// Where the chain starts. It sheds needless boundaries easily, but from a single piece it may never
-// discover that a long series changes all the time, since no one change explains much of it. Runs
-// from both starts make a good pair for `Posterior.disagreement`.
+// Where the chain starts. It sheds needless boundaries easily, but from a single piece it can be
+// slow to discover that a long series changes all the time, since no one change explains much of
+// it. Runs from both starts make a good pair for `Posterior.disagreement`.
 pub type Start = many_pieces | fewest_pieces
 
 // Shorter pieces take longer to merge, and pieces of this length soon split if they need to.
