@@ -70,6 +70,30 @@ test "burning in skips the chain's first steps" {
   expect late.samples == slow.samples
 }
 
+// Only the two starting layouts fit this series, so a step seldom leaves either.
+data EightsOrWhole {}
+
+EightsOrWhole is Model {
+  fn size(self) -> Size { 40 }
+
+  fn log_evidence(self, start: Int, end: Int) -> F64 {
+    if end - start is 8 | 40 { 0.0 } else { -1000.0 }
+  }
+
+  fn draw_level(self, _start: Int, _end: Int, edit _rng: random.Rng) -> F64 { 0.0 }
+}
+
+test "a run begins from the start that was asked for" {
+  (start, boundaries) =
+    each<(Start, List<Int>)>((:many_pieces, [8, 16, 24, 32]), (:fewest_pieces, []))
+  after_one_step = List.filled_by(100, seed => {
+    options = Options { samples: 1, steps_per_sample: 1, burn_in: 0, start, seed }
+    sample(EightsOrWhole {}, 1, options).samples[0].boundaries()
+  })
+
+  expect after_one_step.count(found => found == boundaries) >= 90
+}
+
 test "a single value is a single piece" {
   expect sample(Measurements([2.5]), 1, brief).samples.all(drawn => edges_of(drawn) == [0, 1])
 }

@@ -30,6 +30,12 @@ pub fn Layout.new(size: Size, min_length: Int, required: [Int]) -> Layout fails 
     every at in required { result.required.has(at) }
   }
 
+  // It adds no rule or boundary of its own.
+  claim if succeeds {
+    (every at in result.required { required.has(at) })
+      and every at in result.edges { at == 0 or at == size or required.has(at) }
+  }
+
   // It refuses only rules that no segmentation could obey.
   claim fails == (size == 0 or min_length < 1 or not leave_room(required, size, min_length))
 
@@ -92,9 +98,13 @@ pub fn Layout.apply(edit self, move: Move) {
 pub fn Layout.cut_every(edit self, length: Size) {
   claim @has_rules_of(old self)
 
+  // No piece is left with room for another.
+  claim every i in 0..@piece_count() { @edges[i + 1] - @edges[i] < 2 * max(length, @min_length) }
+
   spacing = max(length, @min_length)
   var index = 0
   while index < @piece_count() {
+    invariant every i in 0..index { @edges[i + 1] - @edges[i] < 2 * spacing }
     decreases @size - @edges[index]
 
     (start, end) = (@edges[index], @edges[index + 1])
