@@ -127,6 +127,10 @@ asks about pieces that the minimum length and the required boundaries allow.
 
 - When `sample` succeeds, it returns as many segmentations as you asked for. Each covers the data
   exactly once, keeps your required boundaries and has no piece under the minimum length.
+- Every option is used as you gave it. `sample` gives the same samples as plain.stet, which sets out
+  from your `start` with your `seed` and `prior`, and takes `burn_in` steps and then
+  `steps_per_sample` for each sample, however large they are. `:fewest_pieces` has only your required
+  boundaries, and `:many_pieces` has no piece of 16 values, or of twice the minimum if that's more.
 - A step that rejects its proposal, has none or fails leaves the chain's boundaries as they were.
 - After every accepted move, some rolls of the dice make the sampler propose its reverse, and that
   restores the boundaries exactly. Every move that the rules allow can be proposed. A move changes

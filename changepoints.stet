@@ -13,6 +13,7 @@ import ./models/counts
 import ./models/gamma
 import ./models/measurements
 import ./models/model
+import ./plain
 import ./posterior
 import ./problem
 import ./sampler/chain
@@ -70,6 +71,9 @@ pub fn sample<M: Model>(series: M, min_length: Int, options: Options = Options {
   claim if succeeds {
     every drawn in result.samples { drawn.obeys(result.size, min_length, options.required) }
   }
+
+  // Every option is used as it was given.
+  claim same as plain.sample
 
   var state = Layout(series.size(), min_length, options.required)
   weights = PriorWeights(options.prior, state)

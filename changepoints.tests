@@ -70,6 +70,19 @@ test "burning in skips the chain's first steps" {
   expect late.samples == slow.samples
 }
 
+test "more steps than the defaults are all taken" {
+  series = Counts(visits)
+  late = sample(series, 4, Options { samples: 1, burn_in: 250_000, steps_per_sample: 1 })
+  slow = sample(series, 4, Options { samples: 1, burn_in: 0, steps_per_sample: 250_001 })
+  expect late.samples == slow.samples
+}
+
+test "the default steps grow with a long series" {
+  expect Options {}.schedule(12) == Schedule { burn_in: 200_000, steps_per_sample: 1000 }
+  expect Options {}.schedule(90_000) == Schedule { burn_in: 600_000, steps_per_sample: 3000 }
+  expect Options { steps_per_sample: 5 }.schedule(12).burn_in == 200_000
+}
+
 // Only the two starting layouts fit this series, so a step seldom leaves either.
 data EightsOrWhole {}
 
