@@ -135,8 +135,9 @@ asks about pieces that the minimum length and the required boundaries allow.
 - After every accepted move, some rolls of the dice make the sampler propose its reverse, and that
   restores the boundaries exactly. Every move that the rules allow can be proposed. A move changes
   one boundary, adds or removes a pair, or replaces any number in a row with others.
-- The check of the size, the minimum length and the required boundaries refuses them only if the
-  series is empty, the minimum is under 1, or the boundaries don't fit.
+- `sample` refuses a request if the series is empty, the minimum is under 1, no segmentation could
+  obey the rules, or an option is out of range. It serves every other request, unless the model
+  gives an evidence or a level that isn't finite, and then it names that piece.
 
 The proofs are about calls that return, and assume that the model's functions return.
 

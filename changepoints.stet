@@ -12,13 +12,13 @@ import ./curve
 import ./models/counts
 import ./models/gamma
 import ./models/measurements
-import ./models/model
+import ./models/model { has_bad_evidence, has_bad_level }
 import ./plain
 import ./posterior
 import ./problem
 import ./sampler/chain
 import ./sampler/guide { Guide }
-import ./sampler/layout { Layout }
+import ./sampler/layout { Layout, leave_room }
 import ./sampler/prior { PriorWeights }
 import ./segmentation
 
@@ -72,6 +72,15 @@ pub fn sample<M: Model>(series: M, min_length: Int, options: Options = Options {
     every drawn in result.samples { drawn.obeys(result.size, min_length, options.required) }
   }
 
+  // A valid request fails only if the model gives a number that isn't finite, and any other fails.
+  claim if options.are_valid(series.size(), min_length) {
+    if fails reason {
+      has_bad_evidence(series, reason) or has_bad_level(series, reason)
+    }
+  } else {
+    fails
+  }
+
   // Every option is used as it was given.
   claim same as plain.sample
 
@@ -94,6 +103,18 @@ pub fn sample<M: Model>(series: M, min_length: Int, options: Options = Options {
   posterior.from_samples(state.size, samples)
 }
 
+spec fn Options.are_valid(self, size: Int, min_length: Int) -> Bool {
+  min_length >= 1
+    and leave_room(@required, size, min_length)
+    and @samples >= 1
+    and (@steps_per_sample is none or (@steps_per_sample is some(steps) and steps >= 1))
+    and (@burn_in is none or (@burn_in is some(steps) and steps >= 0))
+    and match @prior {
+      :expected_changes(mean) => 0.0 < mean < F64.infinity()
+      :change_chance(chance) => 0.0 < chance < 1.0
+    }
+}
+
 // Draws from the gamma distribution, which the `draw_level` of many models needs.
 pub fn draw_gamma(shape: F64, rate: F64, edit rng: random.Rng) -> F64 {
   require shape > 0.0 and shape.is_finite(), rate > 0.0
@@ -110,6 +131,7 @@ fn advance<M: Model>(
   edit rng: random.Rng,
 ) {
   claim state.has_rules_of(old state)
+  claim if fails reason { has_bad_evidence(series, reason) }
 
   for _ in 0..steps { _ = chain.step(edit state, series, weights, guide, edit rng) }
 }

@@ -118,6 +118,29 @@ test "a run that makes no sense is refused" {
   expect sample(series, 1, Options { burn_in: -1 }) fails :bad_setting("burn_in")
 }
 
+test "large requests are served" {
+  many = Options { samples: 100_001, steps_per_sample: 1, burn_in: 0 }
+  expect sample(Counts([1, 9]), 1, many).samples.size == 100_001
+
+  long = Counts(List.filled(20_000, 3))
+  everywhere = Options { ..brief, required: List.filled_by(20_000, at => at), samples: 1 }
+  expect sample(long, 1, everywhere).samples[0].pieces.size == 20_000
+  expect sample(long, 20_000, brief).samples[0].pieces.size == 1
+}
+
+test "the most extreme priors and seeds are served" {
+  tiny = F64.from_bits(1)
+  (prior, pieces) = each<(ChangePrior, Int)>(
+    (:expected_changes(tiny), 1),
+    (:change_chance(tiny), 1),
+    (:change_chance(1.0 - F64.epsilon()), 12),
+  )
+  (start, seed) = (each(Start.all), each(Int.min_value(), Int.max_value()))
+  found = sample(Counts(visits), 1, Options { ..brief, prior, burn_in: 1000, start, seed })
+  expect found.samples.all(drawn => drawn.pieces.size == pieces)
+  expect sample(Counts(visits), 1, Options { ..brief, prior: :expected_changes(1e308) }) succeeds
+}
+
 data NoLevel {}
 
 NoLevel is Model {

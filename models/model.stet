@@ -22,3 +22,20 @@ pub fn finite_log_evidence<M: Model>(model: M, start: Int, end: Int) -> F64 {
   if not value.is_finite() { fail Problem.bad_evidence(start, end) }
   value
 }
+
+// Whether the problem names a piece whose evidence really isn't finite.
+pub spec fn has_bad_evidence<M: Model>(model: M, problem: Problem) -> Bool {
+  problem is :bad_evidence(start, end) and not model.log_evidence(start, end).is_finite()
+}
+
+// Whether the problem names a piece for which the model really can draw a level that isn't finite.
+pub spec fn has_bad_level<M: Model>(model: M, problem: Problem) -> Bool {
+  problem is :bad_level(start, end)
+    and any rng: Rng { not next_level(model, start, end, rng).is_finite() }
+}
+
+// Returns the level that `rng` would draw next. Claims can't call `draw_level`, since it edits.
+pub fn next_level<M: Model>(model: M, start: Int, end: Int, rng: Rng) -> F64 {
+  var spare = copy rng
+  model.draw_level(start, end, edit spare)
+}

@@ -1,7 +1,7 @@
 // One Metropolis-Hastings step. The pieces' own parameters are integrated out by the model, so the
 // chain's whole state is a layout.
 
-import ../models/model { Model, finite_log_evidence }
+import ../models/model { Model, finite_log_evidence, has_bad_evidence }
 import ../problem { Problem }
 import ./dice { Dice }
 import ./guide { Guide }
@@ -20,6 +20,7 @@ pub fn step<M: Model, D: Dice>(
   edit dice: D,
 ) -> Outcome fails Problem {
   claim layout.has_rules_of(old layout)
+  claim if fails reason { has_bad_evidence(model, reason) }
 
   // Only an accepted move changes the layout, and the rules then allow its reverse.
   claim if succeeds and result is :accepted(move) {

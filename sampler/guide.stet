@@ -4,7 +4,7 @@
 // the chance of each proposal.
 
 import math
-import ../models/model { Model }
+import ../models/model { Model, has_bad_evidence }
 import ./dice { Dice }
 import ./layout { Layout, are_spaced }
 import ./prior { PriorWeights }
@@ -35,6 +35,7 @@ const blind_chance = 0.001
 // The layout has to have only its required boundaries.
 pub fn Guide.new<M: Model>(model: M, layout: Layout, prior: PriorWeights) -> Guide {
   claim if succeeds { result.size == layout.size }
+  claim if fails reason { has_bad_evidence(model, reason) }
 
   // A sum asks the model about up to `width` pieces for each value, so a long series gets fewer.
   width = max(2_000_000 / layout.size, 64)
@@ -56,6 +57,7 @@ fn likely_log_odds<M: Model>(
   width: Int,
 ) -> List<F64> {
   claim if succeeds { result.size >= 1 }
+  claim if fails reason { has_bad_evidence(model, reason) }
 
   // As at the chain's start, pieces of 8 values count as many.
   many_pieces = F64(layout.size) / F64(max(layout.min_length, 8))
@@ -76,6 +78,7 @@ fn are_close(log_odds: F64, other: F64) -> Bool { (log_odds - other).abs() < 1.0
 
 fn Table.new<M: Model>(model: M, layout: Layout, sum: Sum) -> Table {
   claim if succeeds { result.rows.size == layout.size }
+  claim if fails reason { has_bad_evidence(model, reason) }
 
   var rows = List.filled(layout.size, List<Choice>()), row = List<Choice>()
   sum.each_start(model, layout, (start, endings) => {
