@@ -131,6 +131,9 @@ asks about pieces that the minimum length and the required boundaries allow.
   from your `start` with your `seed` and `prior`, and takes `burn_in` steps and then
   `steps_per_sample` for each sample, however large they are. `:fewest_pieces` has only your required
   boundaries, and `:many_pieces` has no piece of 16 values, or of twice the minimum if that's more.
+- `Counts` and `Measurements` have as many values as you gave them. `Counts` keeps each count, and
+  refuses the data only if it's empty, has a negative count or adds up to over 10^12. `Measurements`
+  refuses a NaN or an infinity, and gives the position of one.
 - A step that rejects its proposal, has none or fails leaves the chain's boundaries as they were.
 - After every accepted move, some rolls of the dice make the sampler propose its reverse, and that
   restores the boundaries exactly. Every move that the rules allow can be proposed. A move changes

@@ -19,9 +19,24 @@ pub type Counts { totals: List<Int>, shape: F64, rate: F64, prior_log_integral: 
   where totals.size >= 2
 
 pub fn Counts.new(counts: [Int], prior: CountPrior = CountPrior {}) -> Counts fails Problem {
+  // It holds every count, as it was given.
+  claim if succeeds {
+    result.size() == counts.size
+      and every at, count in counts { result.total_between(at, at + 1) == count }
+  }
+
+  // Bad counts are refused, and good ones only for their prior.
+  spec are_valid = counts.size >= 1
+    and (every count in counts { count >= 0 })
+    and counts.sum() <= 1_000_000_000_000
+  claim (succeeds or fails :bad_setting(_)) == are_valid
+
   largest = counts.max() else fail :no_data
   var totals: List<Int> = [0]
   for at, count in counts {
+    invariant totals.size == at + 1 and totals[at] == counts[..at].sum() <= gamma.max_shape
+    invariant every i in 0..at { counts[i] >= 0 and totals[i + 1] - totals[i] == counts[i] }
+
     if count < 0 { fail :negative_count(at) }
     if count > gamma.max_shape - totals[at] { fail :counts_too_large }
     totals.push(totals[at] + count)
@@ -50,5 +65,7 @@ pub Counts is Model {
 }
 
 fn Counts.posterior(self, start: Int, end: Int) -> (F64, F64) {
-  (@shape + F64(@totals[end] - @totals[start]), @rate + F64(end - start))
+  (@shape + F64(@total_between(start, end)), @rate + F64(end - start))
 }
+
+fn Counts.total_between(self, start: Int, end: Int) -> Int { @totals[end] - @totals[start] }

@@ -38,6 +38,12 @@ pub fn Measurements.new(
   values: [F64],
   prior: MeasurementPrior = MeasurementPrior {},
 ) -> Measurements fails Problem {
+  claim if succeeds { result.size() == values.size >= 1 }
+
+  // A missing value is never skipped or filled in.
+  claim if values.any(value => not value.is_finite()) { fails :not_finite(_) }
+  claim if fails :not_finite(at) { 0 <= at < values.size and not values[at].is_finite() }
+
   if values.is_empty() { fail :no_data }
   if values.find_where(value => not value.is_finite()) is some(at) { fail :not_finite(at) }
   prior.check()
