@@ -146,8 +146,9 @@ The proofs are about calls that return, and assume that the model's functions re
 
 ## What's only tested
 
-- That segmentations turn up as often as they should. On small series, the tests try every roll of
-  the dice from every state, and check the step's detailed balance against the exact posterior.
+- That segmentations turn up as often as they should. On series of up to 15 values, the tests find
+  the exact chance of every move from every state, and check the whole step's detailed balance
+  against the exact posterior. They do so with pruned sums too.
 - The sums, against listing every segmentation, and the chance of each proposal made from them.
 - The two models' evidence and levels, against numerical integration and known means.
 - The piece counts, change chances, curve and bands, and the refusal of bad data and settings.

@@ -2,26 +2,32 @@ import random { Rng }
 import ../models/counts { Counts }
 import ./exhaustive { EveryRoll, exact_posterior, layout_with, obeys }
 import ./prior { ChangePrior }
+import ./routes { Sampler }
 
 const series: List<Int> = [1, 0, 2, 6, 4, 7, 1, 3, 0, 0, 5, 2, 2, 4, 1]
 
-// The first roll of a step picks the kind of move.
-const recut_face = 5
+fn sampler_for(
+  counts: [Int],
+  fewest: Layout,
+  prior: ChangePrior,
+  has_narrow_sums: Bool,
+) -> Sampler {
+  (model, weights) = (Counts(counts), PriorWeights(prior, fewest))
+  sums = if has_narrow_sums { guide.narrow(model, fewest) } else { Guide(model, fewest, weights) }
+  Sampler { model, weights, guide: sums }
+}
 
-// Returns the exact chance of each layout that one step can lead to.
-fn transitions(
-  layout: Layout,
-  model: Counts,
-  prior: PriorWeights,
-  guide: Guide,
-  has_recuts: Bool,
-) -> Map<List<Int>, F64> {
-  var chances = Map<List<Int>, F64>(), dice = EveryRoll()
+// Returns the chance that one step makes each move, by trying every series of rolls.
+fn chances_by_every_roll(sampler: Sampler, layout: Layout) -> Map<Move, F64> {
+  var chances = Map<Move, F64>(), dice = EveryRoll()
   loop {
     var next = copy layout
-    _ = step(edit next, model, prior, guide, edit dice)
-    chances.get_or_insert(next.edges, 0.0) += dice.chance
-    if not dice.advance() or (dice.first_face() == recut_face and not has_recuts) { return chances }
+    if step(edit next, sampler.model, sampler.weights, sampler.guide, edit dice)
+        is :accepted(move) {
+      chances.get_or_insert(move, 0.0) += dice.chance
+    }
+
+    if not dice.advance() { return chances }
   }
 }
 
@@ -29,32 +35,64 @@ fn transitions(
 test "under the posterior, as much chance flows from one layout to another as flows back" {
   (size, min_length, required) =
     each<(Int, Int, List<Int>)>((6, 1, []), (8, 1, [3]), (11, 2, []), (14, 2, [3, 12]), (15, 3, []))
-  expect_balance(size, min_length, required, has_recuts: true)
+  expect_balance(size, min_length, required, has_narrow_sums: false, chances_by_every_roll)
 }
 
-// A recut can be rolled in too many ways to try them all on these. Its reverse is a recut too, so
-// the other moves have to balance without it.
-test "the moves of one or two boundaries balance on longer series too" {
+test "the whole step balances on longer series too" {
   (size, min_length, required) = each<(Int, Int, List<Int>)>((8, 1, []), (9, 1, [3]), (13, 2, []))
-  expect_balance(size, min_length, required, has_recuts: false)
+  expect_balance(size, min_length, required, has_narrow_sums: false, chances_by_routes)
 }
 
-fn expect_balance(size: Int, min_length: Int, required: [Int], has_recuts: Bool) {
+test "the whole step balances when the sums are pruned and the guide has two tables" {
+  (size, min_length, required) =
+    each<(Int, Int, List<Int>)>((7, 1, []), (9, 1, [3]), (12, 2, []), (15, 3, []))
+  expect_balance(size, min_length, required, has_narrow_sums: true, chances_by_routes)
+}
+
+fn chances_by_routes(sampler: Sampler, layout: Layout) -> Map<Move, F64> {
+  sampler.move_chances(layout, _ => true)
+}
+
+test "following routes gives the same chances as trying every roll" {
+  (edges, min_length, required) = each<(List<Int>, Int, List<Int>)>(
+    ([0, 7], 1, []),
+    ([0, 2, 3, 5, 7], 1, []),
+    ([0, 3, 5, 9, 13], 2, [3]),
+  )
+  layout = layout_with(edges, min_length, required)
+  fewest = Layout(layout.size, min_length, required)
+  sampler = sampler_for(series[..layout.size], fewest, :change_chance(0.3), each(false, true))
+
+  (by_routes, exact) = (chances_by_routes(sampler, layout), chances_by_every_roll(sampler, layout))
+  expect by_routes.size == exact.size
+  for move, chance in exact {
+    expect by_routes.get(move) is some(found) and (found / chance).is_near(1.0, 1e-12)
+  }
+}
+
+fn expect_balance(
+  size: Int,
+  min_length: Int,
+  required: [Int],
+  has_narrow_sums: Bool,
+  move_chances: fn(Sampler, Layout) -> Map<Move, F64> fails Problem,
+) {
   prior = each<ChangePrior>(:expected_changes(2.0), :change_chance(0.3))
-  model = Counts(series[..size])
-  fewest = Layout(size, min_length, required)
-  weights = PriorWeights(prior, fewest)
-  guide = Guide(model, fewest, weights)
+  sampler = sampler_for(series[..size], Layout(size, min_length, required), prior, has_narrow_sums)
 
   var flows = Map<(List<Int>, List<Int>), F64>()
-  for from, chance in exact_posterior(model, min_length, required, prior) {
-    leads_to =
-      transitions(layout_with(from, min_length, required), model, weights, guide, has_recuts)
-    for to, step_chance in leads_to { flows[(from, to)] = chance * step_chance }
+  for from, chance in exact_posterior(sampler.model, min_length, required, prior) {
+    layout = layout_with(from, min_length, required)
+    leads_to = move_chances(sampler, layout)
+    for move, step_chance in leads_to {
+      var next = copy layout
+      next.apply(move)
+      flows.get_or_insert((from, next.edges), 0.0) += chance * step_chance
+    }
 
     // Every layout can shed a boundary, so they're all connected through the simplest one.
     expect from.size == required.size + 2
-      or leads_to.any((to, flow) => to.size < from.size and flow > 0.0)
+      or leads_to.any((move, flow) => move.pieces_gained() < 0 and flow > 0.0)
   }
 
   for (from, to), flow in flows {

@@ -32,9 +32,6 @@ pub EveryRoll is Dice {
   }
 }
 
-// Returns what the first roll shows in the current series.
-pub fn EveryRoll.first_face(self) -> Int { @rolls[0].face }
-
 // Moves on to the next series of rolls, or returns false if there are no more.
 pub fn EveryRoll.advance(edit self) -> Bool {
   @used = 0

@@ -30,7 +30,7 @@ const least_chance = 1e-4
 
 // How often a boundary is placed without looking at the table. That lets the guide propose anything
 // that the rules allow, so every move has a reverse.
-const blind_chance = 0.001
+pub const blind_chance = 0.001
 
 // The layout has to have only its required boundaries.
 pub fn Guide.new<M: Model>(model: M, layout: Layout, prior: PriorWeights) -> Guide {
