@@ -148,7 +148,8 @@ The proofs are about calls that return, and assume that the model's functions re
 
 - That segmentations turn up as often as they should. On series of up to 15 values, the tests find
   the exact chance of every move from every state, and check the whole step's detailed balance
-  against the exact posterior. They do so with pruned sums too.
+  against the exact posterior. They do so with pruned sums too. On a series of 120 values, they
+  check it just as exactly for chosen moves, such as recuts of 16 to 40 pieces.
 - The sums, against listing every segmentation, and the chance of each proposal made from them.
 - The two models' evidence and levels, against numerical integration and known means.
 - The piece counts, change chances, curve and bands, and the refusal of bad data and settings.

@@ -1,6 +1,6 @@
 import random { Rng }
 import ../models/counts { Counts }
-import ./exhaustive { EveryRoll, exact_posterior, layout_with, obeys }
+import ./exhaustive { EveryRoll, exact_posterior, layout_with, log_weight, obeys }
 import ./prior { ChangePrior }
 import ./routes { Sampler }
 
@@ -98,6 +98,59 @@ fn expect_balance(
   for (from, to), flow in flows {
     expect flows.get((to, from)) is some(back) and (flow / back).is_near(1.0, 1e-9)
   }
+}
+
+// These are too long to list their layouts, so each test takes one move that a run proposes, and
+// checks the flow along it against the flow back.
+type LongMove =
+  | inner_recut       // Of 16 to 31 pieces, between two boundaries that could move.
+  | recut_from_fixed  // Of 16 pieces or more, with one end fixed.
+  | longest_recut     // Of 32 pieces or more, with both ends fixed.
+  | growing_recut     // From a few pieces to 16 or more, which a recut often gives up on.
+  | long_slide
+  | wide_pair
+
+fn LongMove.describes(self, move: Move, layout: Layout) -> Bool {
+  fixed_ends = [move.start, move.end].count(at => layout.is_fixed(at))
+  match (self, move.change) {
+    (:inner_recut, :recut(from, _)) => 15 <= from.size < 31 and fixed_ends == 0
+    (:recut_from_fixed, :recut(from, _)) => from.size >= 15 and fixed_ends == 1
+    (:longest_recut, :recut(from, _)) => from.size >= 31 and fixed_ends == 2
+    (:growing_recut, :recut(from, to)) => from.size <= 3 and to.size >= 15
+    (:long_slide, :slide(from, to)) => (to - from).abs() >= 16
+    (:wide_pair, :add_pair(first, second)) => second - first >= 32
+    else => false
+  }
+}
+
+test "on a long series, as much chance flows along a long move as flows back" {
+  (required, prior) =
+    each<(List<Int>, ChangePrior)>(([], :expected_changes(20.0)), ([9], :change_chance(0.3)))
+  counts = List.filled_by(120, at => series[at % series.size] + at / 3 % 2 * 6)
+  var layout = Layout(counts.size, 2, required)
+  sampler = sampler_for(counts, layout, prior, has_narrow_sums: each(false, true))
+  kind = each(LongMove.all)
+  layout.cut_every(if kind is :growing_recut | :long_slide | :wide_pair { 50 } else { 3 })
+
+  move = first_proposed(sampler, layout, kind, seed: each(0..3))
+  var moved = copy layout
+  moved.apply(move)
+  forth = log_weight(layout.edges, sampler.model, 2, required, prior)
+    + sampler.chance_of(layout, move).ln()
+  back = log_weight(moved.edges, sampler.model, 2, required, prior)
+    + sampler.chance_of(moved, move.reverse()).ln()
+  expect forth.is_finite() and forth.is_near(back, 1e-9)
+}
+
+fn first_proposed(sampler: Sampler, layout: Layout, kind: LongMove, seed: Int) -> Move {
+  var rng = random.new(seed)
+  for _ in 0..100_000 {
+    if propose(layout, sampler.guide, edit rng) is some(move) and kind.describes(move, layout) {
+      return move
+    }
+  }
+
+  panic("no {kind.name} was proposed")
 }
 
 test "a run keeps the rules, and only an accepted move changes the layout" (seed: Int) {

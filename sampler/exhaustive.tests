@@ -80,25 +80,16 @@ pub fn layout_with(edges: [Int], min_length: Int, required: [Int]) -> Layout {
   layout
 }
 
-// Returns the posterior chance of every segmentation, straight from the definition of the prior.
+// Returns the posterior chance of every segmentation.
 pub fn exact_posterior<M: Model>(
   model: M,
   min_length: Int,
   required: [Int],
   prior: ChangePrior,
 ) -> Map<List<Int>, F64> {
-  all = every_segmentation(model.size(), min_length, required)
-  open_positions = all.count(edges => edges.size == required.size + 3)
   var chances = Map<List<Int>, F64>(), total = 0.0
-  for edges in all {
-    changes = edges.size - required.size - 2
-    var weight = match prior {
-      :expected_changes(mean) =>
-        (mean / (1.0 + mean)).powi(changes) / choose(open_positions, changes)
-      :change_chance(chance) => chance.powi(changes) * (1.0 - chance).powi(open_positions - changes)
-    }
-
-    for i in 1..edges.size { weight *= model.log_evidence(edges[i - 1], edges[i]).exp() }
+  for edges in every_segmentation(model.size(), min_length, required) {
+    weight = log_weight(edges, model, min_length, required, prior).exp()
     chances[edges] = weight
     total += weight
   }
@@ -106,6 +97,30 @@ pub fn exact_posterior<M: Model>(
   Map.of_pairs(chances.map((edges, weight) => (copy edges, weight / total)))
 }
 
-fn choose(n: Int, k: Int) -> F64 {
-  F64(n + 1).gamma() / (F64(k + 1).gamma() * F64(n - k + 1).gamma())
+// Returns the log of a segmentation's evidence times its prior, straight from the definition.
+pub fn log_weight<M: Model>(
+  edges: [Int],
+  model: M,
+  min_length: Int,
+  required: [Int],
+  prior: ChangePrior,
+) -> F64 {
+  size = model.size()
+  open_positions = List.filled_by(size, at => at).count(at => {
+    obeys(([0, at, size].list() + required).sorted(), size, min_length, required)
+  })
+
+  changes = edges.size - required.size - 2
+  (taken, left) = (F64(changes), F64(open_positions - changes))
+  var total = match prior {
+    :expected_changes(mean) => taken * (mean / (1.0 + mean)).ln() - log_choices(taken, left)
+    :change_chance(chance) => taken * chance.ln() + left * (1.0 - chance).ln()
+  }
+
+  for i in 1..edges.size { total += model.log_evidence(edges[i - 1], edges[i]) }
+  total
+}
+
+fn log_choices(taken: F64, left: F64) -> F64 {
+  (taken + left + 1.0).ln_gamma() - (taken + 1.0).ln_gamma() - (left + 1.0).ln_gamma()
 }

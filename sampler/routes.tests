@@ -59,6 +59,18 @@ pub fn Sampler.move_chances(
   chances
 }
 
+// Returns the chance that one step makes this move, even on a long series.
+pub fn Sampler.chance_of(self, layout: Layout, move: Move) -> F64 {
+  @move_chances(layout, so_far => begins_with(move, so_far)).get(move) else 0.0
+}
+
+fn begins_with(move: Move, so_far: Move) -> Bool {
+  (move.start, move.end) == (so_far.start, so_far.end)
+    and move.change is :recut(_, to)
+    and so_far.change is :recut(_, placed)
+    and to.first_items(placed.size) == placed
+}
+
 fn merge(edit routes: List<Route>, take route: Route) {
   if edit routes.first_where(other => other.goes_on_like(route)) is some(same) {
     same.chance += route.chance
