@@ -135,9 +135,14 @@ asks about pieces that the minimum length and the required boundaries allow.
   refuses the data only if it's empty, has a negative count or adds up to over 10^12. `Measurements`
   refuses a NaN or an infinity, and gives the position of one.
 - A step that rejects its proposal, has none or fails leaves the chain's boundaries as they were.
-- After every accepted move, some rolls of the dice make the sampler propose its reverse, and that
+- After every accepted move, some rolls of the dice make the next step propose its reverse, and that
   restores the boundaries exactly. Every move that the rules allow can be proposed. A move changes
-  one boundary, adds or removes a pair, or replaces any number in a row with others.
+  one boundary, adds or removes a pair, or replaces any number in a row with others. Each of those
+  rolls is one that fair dice could show, and `sample`'s dice show just what std's generator draws.
+
+  **That proof stops at the generator.** It runs the real step on loaded dice, and doesn't show that
+  any seed gives those rolls. For a long enough recut none does, since a seed has only 64 bits. That's
+  why `stet prove` calls the claims about loaded dice empty: they say nothing of `Rng`.
 - `sample` refuses a request if the series is empty, the minimum is under 1, no segmentation could
   obey the rules, or an option is out of range. It serves every other request, unless the model
   gives an evidence or a level that isn't finite, and then it names that piece.
@@ -150,6 +155,7 @@ The proofs are about calls that return, and assume that the model's functions re
   the exact chance of every move from every state, and check the whole step's detailed balance
   against the exact posterior. They do so with pruned sums too. On a series of 120 values, they
   check it just as exactly for chosen moves, such as recuts of 16 to 40 pieces.
+- That the real generator does propose the reverse of each move, in runs on 10 values.
 - The sums, against listing every segmentation, and the chance of each proposal made from them.
 - The two models' evidence and levels, against numerical integration and known means.
 - The piece counts, change chances, curve and bands, and the refusal of bad data and settings.

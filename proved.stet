@@ -8,7 +8,7 @@ import ./sampler/guide { Guide }
 import ./sampler/layout { Layout }
 import ./sampler/move { Move }
 import ./sampler/prior { PriorWeights }
-import ./sampler/proposal { propose }
+import ./sampler/proposal { next_proposal }
 import ./segmentation { Segmentation }
 
 // No value is left out of a segmentation, or is in two of its pieces.
@@ -49,13 +49,29 @@ pub fn step_and_go_back<M: Model>(
   if propose_on_purpose(layout, guide, move.reverse()) is some(back) { layout.apply(back) }
 }
 
+// After a step of the real chain, there are rolls for which the next step proposes its reverse.
+pub fn next_step_can_go_back<M: Model>(
+  edit layout: Layout,
+  series: M,
+  weights: PriorWeights,
+  guide: Guide,
+  edit rng: Rng,
+) -> Bool {
+  claim if succeeds { result }
+
+  :accepted(move) = step(edit layout, series, weights, guide, edit rng) else return true
+  back = move.reverse()
+  var dice = dice_for(back, layout)
+  _ = propose_on_purpose(layout, guide, back)
+  step(edit layout, series, weights, guide, edit dice).proposal() == back
+}
+
 // Every move that the rules allow can be proposed.
 pub fn propose_on_purpose(layout: Layout, guide: Guide, move: Move) -> Move? {
   proved require layout.allows(move)
   claim result == move
 
-  var dice = LoadedDice { faces: faces_for(move, layout.min_length) }
-  proposed = propose(layout, guide, edit dice)
+  proposed = next_proposal(layout, guide, dice_for(move, layout))
   prove if move.change is :recut(from, to) {
     proposed is some(same)
       and same.change is :recut(taken, placed)
@@ -64,6 +80,10 @@ pub fn propose_on_purpose(layout: Layout, guide: Guide, move: Move) -> Move? {
   }
 
   proposed
+}
+
+fn dice_for(move: Move, layout: Layout) -> LoadedDice {
+  LoadedDice { faces: faces_for(move, layout.min_length) }
 }
 
 fn faces_for(move: Move, min_length: Int) -> List<Int> {

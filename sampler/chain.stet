@@ -8,11 +8,18 @@ import ./guide { Guide }
 import ./layout { Layout }
 import ./move { Move }
 import ./prior { PriorWeights }
-import ./proposal { log_ways, propose }
+import ./proposal { log_ways, next_proposal, propose }
 
 pub type Outcome = nothing_proposed | rejected(Move) | accepted(Move)
 
-pub fn step<M: Model, D: Dice>(
+pub fn Outcome.proposal(self) -> Move? {
+  match self {
+    :nothing_proposed => none
+    :rejected(move) | :accepted(move) => move
+  }
+}
+
+pub fn step<M: Model, D: Dice + Copy>(
   edit layout: Layout,
   model: M,
   prior: PriorWeights,
@@ -27,6 +34,11 @@ pub fn step<M: Model, D: Dice>(
     (old layout).allows(move) and layout.allows(move.reverse())
   } else {
     identical(layout, old layout)
+  }
+
+  // It weighs whatever the dice propose, and sets no move aside.
+  claim if succeeds {
+    result.proposal() == next_proposal(old layout, guide, old dice)
   }
 
   move = propose(layout, guide, edit dice) else return :nothing_proposed

@@ -166,6 +166,25 @@ test "a run keeps the rules, and only an accepted move changes the layout" (seed
   }
 }
 
+// The proofs show that some rolls would do it, but not that the generator ever makes those rolls.
+test "the real generator proposes the reverse of each move that a run makes" {
+  var layout = Layout(10, 2, each<List<Int>>([], [3])), rng = random.new(1)
+  Sampler { model, weights, guide: sums } =
+    sampler_for(series[..10], layout, :change_chance(0.5), has_narrow_sums: false)
+  var moves = 0
+  for _ in 0..3000 {
+    :accepted(move) = step(edit layout, model, weights, sums, edit rng) else continue
+    moves += 1
+    var tries = 1
+    while propose(layout, sums, edit rng) != move.reverse() {
+      tries += 1
+      expect tries <= 100_000
+    }
+  }
+
+  expect moves >= 200
+}
+
 data Broken { evidence: F64 }
 
 Broken is Model {

@@ -25,6 +25,12 @@ pub fn propose<D: Dice>(layout: Layout, guide: Guide, edit dice: D) -> Move? {
   }
 }
 
+// Returns what these dice would propose next. Claims can't call `propose`, since it edits.
+pub fn next_proposal<D: Dice + Copy>(layout: Layout, guide: Guide, dice: D) -> Move? {
+  var spare = copy dice
+  propose(layout, guide, edit spare)
+}
+
 // Once its kind has been chosen, a move has one chance in so many of being proposed, and this is
 // the log of that number. The kinds are equally likely, so they cancel out when a move is compared
 // with its reverse. The layout only gives the rules, so it needn't be the one that the move starts
