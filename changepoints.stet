@@ -72,6 +72,14 @@ pub fn sample<M: Model>(series: M, min_length: Int, options: Options = Options {
     every drawn in result.samples { drawn.obeys(result.size, min_length, options.required) }
   }
 
+  // A required boundary is certain, and there's never a change where a piece would be too short.
+  claim if succeeds {
+    every at, chance in result.change_chances() {
+      (if at > 0 and options.required.has(at) { chance == 1.0 })
+        and if at < min_length or at > result.size - min_length { chance == 0.0 }
+    }
+  }
+
   // A valid request fails only if the model gives a number that isn't finite, and any other fails.
   claim if options.are_valid(series.size(), min_length) {
     if fails reason {

@@ -27,18 +27,49 @@ pub fn Posterior.piece_counts(self) -> List<PieceCount> {
 // Returns, for each position, the probability that a new piece starts there. It's 0 at position 0,
 // and 1 at a required boundary.
 pub fn Posterior.change_chances(self) -> List<F64> {
+  claim result.size == @size
+  claim every at, chance in result {
+    @is_share(chance, @samples.count(sample => sample.changes_at(at)))
+  }
+
   var tallies = List.filled(@size, 0)
-  for sample in @samples {
-    for piece in sample.pieces[1..] { tallies[piece.start] += 1 }
+  for done, sample in @samples {
+    invariant tallies.size == @size
+    invariant every at, tally in tallies {
+      tally == @samples[..done].count(other => other.changes_at(at))
+    }
+
+    tally_changes(sample, edit tallies)
   }
 
   tallies.map(tally => @share(tally))
 }
 
+fn tally_changes(sample: Segmentation, edit tallies: [Int]) {
+  proved require tallies.size == sample.size()
+  claim every at, tally in tallies { tally == (old tallies)[at] + Int(sample.changes_at(at)) }
+
+  for i in 1..sample.pieces.size {
+    invariant every at, tally in tallies {
+      tally == (old tallies)[at] + Int(sample.changes_at(at) and at < sample.pieces[i - 1].end)
+    }
+
+    tallies[sample.pieces[i].start] += 1
+  }
+}
+
 // Returns the probability of at least one change from `start` up to but not including `end`. A
 // change can be certain even though no single position for it is.
 pub fn Posterior.change_chance_between(self, start: Int, end: Int) -> F64 {
-  @share(@samples.count(sample => sample.pieces[1..].any(piece => start <= piece.start < end)))
+  claim @is_share(result, @samples.count(sample => sample.changes_between(start, end)))
+
+  @share(@samples.count(sample => has_change(sample, start, end)))
+}
+
+fn has_change(sample: Segmentation, start: Int, end: Int) -> Bool {
+  claim result == sample.changes_between(start, end)
+
+  sample.pieces[1..].any(piece => start <= piece.start < end)
 }
 
 // Returns the mean level at each position, with a band that holds the level with probability
@@ -63,4 +94,19 @@ pub fn Posterior.disagreement(self, other: Posterior) -> F64 {
   largest
 }
 
-fn Posterior.share(self, tally: Int) -> F64 { F64(tally) / F64(@samples.size) }
+fn Posterior.share(self, tally: Int) -> F64 {
+  proved require 0 <= tally <= @samples.size
+  claim @is_share(result, tally)
+
+  F64(tally) / F64(@samples.size)
+}
+
+// Whether the chance is this many samples' share of them all, with none exactly 0 and all
+// exactly 1.
+pub spec fn Posterior.is_share(self, chance: F64, tally: Int) -> Bool {
+  0 <= tally <= @samples.size
+    and chance == F64(tally) / F64(@samples.size)
+    and 0.0 <= chance <= 1.0
+    and (chance == 0.0) == (tally == 0)
+    and (chance == 1.0) == (tally == @samples.size)
+}

@@ -12,6 +12,9 @@ pub type Segmentation { pub readonly pieces: List<Piece> }
   claim @pieces.size >= 1 and @pieces[0].start == 0
   claim every piece in @pieces { piece.start < piece.end }
   claim every i in 1..@pieces.size { @pieces[i].start == @pieces[i - 1].end }
+  claim every i in 0..@pieces.size {
+    every j in 0..i { @pieces[j].end <= @pieces[i].start }
+  }
 
 // The number of values that it covers.
 pub fn Segmentation.size(self) -> Int { @pieces[@pieces.size - 1].end }
@@ -22,6 +25,15 @@ pub fn Segmentation.boundaries(self) -> List<Int> {
   claim every i, at in result { at == @pieces[i].end }
 
   @pieces[1..].map(piece => piece.start)
+}
+
+// Whether a piece other than the first starts here.
+pub spec fn Segmentation.changes_at(self, at: Int) -> Bool {
+  at > 0 and any piece in @pieces { piece.start == at }
+}
+
+pub spec fn Segmentation.changes_between(self, start: Int, end: Int) -> Bool {
+  any piece in @pieces { piece.start > 0 and start <= piece.start < end }
 }
 
 pub spec fn Segmentation.obeys(self, size: Int, min_length: Int, required: [Int]) -> Bool {
