@@ -18,10 +18,59 @@ pub data PieceCount { pieces: Int, chance: F64 }
 
 // Returns each number of pieces that was sampled, from fewest to most, with its probability.
 pub fn Posterior.piece_counts(self) -> List<PieceCount> {
-  sizes = @samples.map(sample => sample.pieces.size).sorted()
-  sizes
-    .chunks_by(pieces => pieces)
-    .map(run => PieceCount { pieces: run[0], chance: @share(run.size) })
+  claim every i in 1..result.size { result[i - 1].pieces < result[i].pieces }
+  claim every sample in @samples {
+    any count in result { count.pieces == sample.pieces.size }
+  }
+
+  claim every count in result {
+    count.chance > 0.0
+      and @is_share(count.chance, @samples.count(sample => sample.pieces.size == count.pieces))
+  }
+
+  var counts = List<PieceCount>()
+  tallies = tally_piece_counts(@samples)
+  for pieces, tally in tallies {
+    invariant every i, count in counts {
+      0 <= count.pieces < pieces and (i == 0 or counts[i - 1].pieces < count.pieces)
+    }
+
+    invariant every count in counts {
+      count.chance > 0.0 and @is_share(count.chance, tallies[count.pieces])
+    }
+
+    invariant every fewer in 0..pieces {
+      tallies[fewer] == 0 or any count in counts { count.pieces == fewer }
+    }
+
+    if tally > 0 { counts.push(PieceCount { pieces, chance: @share(tally) }) }
+  }
+
+  counts
+}
+
+// Returns how many samples have each number of pieces, from 0 to the most that any has.
+fn tally_piece_counts(samples: [Segmentation]) -> List<Int> {
+  claim every sample in samples {
+    sample.pieces.size < result.size and result[sample.pieces.size] > 0
+  }
+
+  claim every pieces, tally in result {
+    tally == samples.count(sample => sample.pieces.size == pieces)
+  }
+
+  most = samples.map(sample => sample.pieces.size).max() else 0
+  var tallies = List.filled(most + 1, 0)
+  for done, sample in samples {
+    invariant tallies.size == most + 1
+    invariant every pieces, tally in tallies {
+      tally == samples[..done].count(other => other.pieces.size == pieces)
+    }
+
+    tallies[sample.pieces.size] += 1
+  }
+
+  tallies
 }
 
 // Returns, for each position, the probability that a new piece starts there. It's 0 at position 0,
