@@ -139,6 +139,8 @@ asks about pieces that the minimum length and the required boundaries allow.
   data has a chance of 1, and a position under the minimum length from either end has 0.
 - `piece_counts()` lists just the numbers of pieces that were sampled, each once and in order, with
   its share of the samples.
+- The curve has a point for each position, made from one level of each sample: that of its piece
+  which holds the position. Those levels are finite. Only a coverage outside 0 to 1 is refused.
 - A step that rejects its proposal, has none or fails leaves the chain's boundaries as they were.
 - After every accepted move, some rolls of the dice make the next step propose its reverse, and that
   restores the boundaries exactly. Every move that the rules allow can be proposed. A move changes
@@ -163,7 +165,7 @@ The proofs are about calls that return, and assume that the model's functions re
 - That the real generator does propose the reverse of each move, in runs on 10 values.
 - The sums, against listing every segmentation, and the chance of each proposal made from them.
 - The two models' evidence and levels, against numerical integration and known means.
-- The curve and bands, and the refusal of bad data and settings.
+- The mean and the band that the curve makes from those levels, and the refusal of bad data and settings.
 - That the default steps are enough for a short series with clear shifts. On 200 drawn series of
   three to five pieces, every chance is within 0.08 of the one from summing over every segmentation.
 - That they're enough when the data shifts faster than pieces can follow. The same 0.08 holds on 100

@@ -124,6 +124,12 @@ fn has_change(sample: Segmentation, start: Int, end: Int) -> Bool {
 // Returns the mean level at each position, with a band that holds the level with probability
 // `coverage` and leaves equal tails. The band is for the level, and values scatter more widely.
 pub fn Posterior.curve(self, coverage: F64 = 0.95) -> List<CurvePoint> fails Problem {
+  claim succeeds == (0.0 <= coverage <= 1.0)
+  claim if succeeds {
+    result.size == @size
+      and every at, point in result { curve.is_point_at(point, @samples, at, coverage) }
+  }
+
   if not 0.0 <= coverage <= 1.0 { fail :bad_setting("coverage") }
   curve.average(@samples, @size, coverage)
 }

@@ -10,7 +10,7 @@ pub data Piece { start: Int, end: Int, level: F64 }
 
 pub type Segmentation { pub readonly pieces: List<Piece> }
   claim @pieces.size >= 1 and @pieces[0].start == 0
-  claim every piece in @pieces { piece.start < piece.end }
+  claim every piece in @pieces { piece.start < piece.end and piece.level.is_finite() }
   claim every i in 1..@pieces.size { @pieces[i].start == @pieces[i - 1].end }
   claim every i in 0..@pieces.size {
     every j in 0..i { @pieces[j].end <= @pieces[i].start }
@@ -36,6 +36,15 @@ pub spec fn Segmentation.changes_between(self, start: Int, end: Int) -> Bool {
   any piece in @pieces { piece.start > 0 and start <= piece.start < end }
 }
 
+// The level of the piece that holds this position.
+pub spec fn Segmentation.level_at(self, at: Int) -> F64 {
+  claim every piece in @pieces {
+    if piece.start <= at < piece.end { identical(result, piece.level) }
+  }
+
+  @pieces[@pieces.find_where(piece => at < piece.end) else 0].level
+}
+
 pub spec fn Segmentation.obeys(self, size: Int, min_length: Int, required: [Int]) -> Bool {
   @pieces[@pieces.size - 1].end == size
     and (every piece in @pieces { piece.end - piece.start >= min_length })
@@ -55,6 +64,7 @@ pub fn draw<M: Model>(layout: Layout, model: M, edit rng: Rng) -> Segmentation f
   var pieces = List<Piece>()
   for i in 0..layout.piece_count() {
     invariant pieces.size == i and has_edges(pieces, layout.edges)
+    invariant every piece in pieces { piece.level.is_finite() }
 
     (start, end) = (layout.edges[i], layout.edges[i + 1])
     spec before = rng
