@@ -114,8 +114,12 @@ fn summarize(levels: [F64], coverage: F64) -> CurvePoint? {
   tail = (1.0 - coverage) / 2.0
   band = try sorted.quantiles(levels, [tail, 1.0 - tail])
 
-  // Summing differences keeps the mean of equal levels exact, and inside its band.
-  var offset = 0.0
-  for level in levels { offset += (level - band[0]) / F64(levels.size) }
-  CurvePoint { mean: band[0] + offset, low: band[0], high: band[1] }
+  // Summing differences keeps the mean of equal levels exact, and inside its band. They're halved,
+  // since two finite levels can be too far apart to subtract.
+  var half_offset = 0.0
+  for level in levels {
+    half_offset += (level / 2.0 - band[0] / 2.0) / F64(levels.size)
+  }
+
+  CurvePoint { mean: half_offset.mul_add(2.0, band[0]), low: band[0], high: band[1] }
 }

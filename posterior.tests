@@ -53,6 +53,11 @@ test "the curve is the mean and quantiles of each position's levels" (cuts: Five
   }
 }
 
+test "the band holds 95% by default" {
+  found = posterior_with([[1, 2, 5], [], [3], [2]])
+  expect found.curve() == found.curve(0.95)
+}
+
 test "a coverage that isn't a probability is refused" {
   expect posterior_with([[]]).curve(each(-0.1, 95.0, F64.nan())) fails :bad_setting("coverage")
 }
