@@ -112,6 +112,44 @@ test "a single value is a single piece" {
   expect sample(Measurements([2.5]), 1, brief).samples.all(drawn => edges_of(drawn) == [0, 1])
 }
 
+test "repeats and the ends of the data add nothing to the required boundaries" {
+  once = sample(Counts(visits), 2, Options { ..brief, required: [3, 8] })
+  muddled = sample(Counts(visits), 2, Options { ..brief, required: [8, 12, 3, 0, 8] })
+  expect muddled.samples == once.samples
+}
+
+test "equal measurements have a band with no width, unless the prior gives a noise" {
+  values = List.filled(each(1, 6), 7.5)
+  exact = sample(Measurements(values), 1, brief).curve()
+  expect exact.all(point => point.low.is_near(7.5, 1e-12) and point.high.is_near(7.5, 1e-12))
+
+  blurred = sample(Measurements(values, MeasurementPrior { noise: 1.0 }), 1, brief).curve()
+  expect blurred.all(point => point.high - point.low > 0.5)
+}
+
+// This fails a run that asks about a piece which no segmentation with these rules has.
+data Strict { min_length: Int, required: Int }
+
+Strict is Model {
+  fn size(self) -> Size { 30 }
+
+  fn log_evidence(self, start: Int, end: Int) -> F64 {
+    edges = Set.of([0, start, end, @required, 30]).keys().sorted()
+    is_allowed = start < end and not start < @required < end and obeys(edges, 30, @min_length, [])
+    if is_allowed { 0.0 } else { F64.nan() }
+  }
+
+  fn draw_level(self, start: Int, end: Int, edit _rng: random.Rng) -> F64 {
+    @log_evidence(start, end)
+  }
+}
+
+test "a model is only asked about pieces that the rules allow" {
+  (min_length, required) = (each(1, 3, 7), each(0, 7, 16))
+  options = Options { ..brief, required: [required], prior: :change_chance(0.3), burn_in: 2000 }
+  expect sample(Strict { min_length, required }, min_length, options) succeeds
+}
+
 test "a run that makes no sense is refused" {
   series = Counts(visits)
   expect sample(series, 1, Options { samples: 0 }) fails :bad_setting("samples")

@@ -39,8 +39,26 @@ test "runs can disagree on where the changes are, or on how many" {
 type Cut = Int where 1 <= it <= 5
 type FiveSamples = [List<Cut>; 5]
 
+fn posterior_of(cuts: FiveSamples) -> Posterior {
+  posterior_with(cuts.map(boundaries => boundaries.map(at => Int(at))))
+}
+
+fn tally_gap(ours: FiveSamples, theirs: FiveSamples, is_counted: fn([Cut]) -> Bool) -> Int {
+  (ours.count(cuts => is_counted(cuts)) - theirs.count(cuts => is_counted(cuts))).abs()
+}
+
+test "the disagreement is the largest gap in any chance" (ours: FiveSamples, theirs: FiveSamples) {
+  var largest = 0
+  for n in 0..6 {
+    largest = max(largest, tally_gap(ours, theirs, cuts => cuts.any(at => at == n)))
+    largest = max(largest, tally_gap(ours, theirs, cuts => Set.of(cuts).size == n))
+  }
+
+  expect posterior_of(ours).disagreement(posterior_of(theirs)).is_near(F64(largest) / 5.0, 1e-12)
+}
+
 test "the curve is the mean and quantiles of each position's levels" (cuts: FiveSamples) {
-  found = posterior_with(cuts.map(boundaries => boundaries.map(at => Int(at))))
+  found = posterior_of(cuts)
   (middle_half, whole) = (found.curve(0.5), found.curve(1.0))
   expect middle_half.size == 6
   for at in 0..6 {
