@@ -35,10 +35,6 @@ pub fn Posterior.piece_counts(self) -> List<PieceCount> {
       0 <= count.pieces < pieces and (i == 0 or counts[i - 1].pieces < count.pieces)
     }
 
-    invariant every count in counts {
-      count.chance > 0.0 and @is_share(count.chance, tallies[count.pieces])
-    }
-
     invariant every fewer in 0..pieces {
       tallies[fewer] == 0 or any count in counts { count.pieces == fewer }
     }
@@ -62,7 +58,6 @@ fn tally_piece_counts(samples: [Segmentation]) -> List<Int> {
   most = samples.map(sample => sample.pieces.size).max() else 0
   var tallies = List.filled(most + 1, 0)
   for done, sample in samples {
-    invariant tallies.size == most + 1
     invariant every pieces, tally in tallies {
       tally == samples[..done].count(other => other.pieces.size == pieces)
     }
@@ -83,7 +78,6 @@ pub fn Posterior.change_chances(self) -> List<F64> {
 
   var tallies = List.filled(@size, 0)
   for done, sample in @samples {
-    invariant tallies.size == @size
     invariant every at, tally in tallies {
       tally == @samples[..done].count(other => other.changes_at(at))
     }

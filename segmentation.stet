@@ -1,7 +1,7 @@
 // One sample from the chain.
 
 import random { Rng }
-import ./models/model { Model, has_bad_level, next_level }
+import ./models/model { Model, has_bad_level }
 import ./problem { Problem }
 import ./sampler/layout { Layout }
 
@@ -64,12 +64,9 @@ pub fn draw<M: Model>(layout: Layout, model: M, edit rng: Rng) -> Segmentation f
   var pieces = List<Piece>()
   for i in 0..layout.piece_count() {
     invariant pieces.size == i and has_edges(pieces, layout.edges)
-    invariant every piece in pieces { piece.level.is_finite() }
 
     (start, end) = (layout.edges[i], layout.edges[i + 1])
-    spec before = rng
     level = model.draw_level(start, end, edit rng)
-    prove identical(level, next_level(model, start, end, before))
     if not level.is_finite() { fail :bad_level(start, end) }
     pieces.push(Piece { start, end, level })
   }

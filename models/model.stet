@@ -35,7 +35,7 @@ pub spec fn has_bad_level<M: Model>(model: M, problem: Problem) -> Bool {
 }
 
 // Returns the level that `rng` would draw next. Claims can't call `draw_level`, since it edits.
-pub fn next_level<M: Model>(model: M, start: Int, end: Int, rng: Rng) -> F64 {
+fn next_level<M: Model>(model: M, start: Int, end: Int, rng: Rng) -> F64 {
   var spare = copy rng
   model.draw_level(start, end, edit spare)
 }
