@@ -10,6 +10,7 @@ pub type Posterior { pub readonly size: Size, pub readonly samples: List<Segment
 
 pub fn from_samples(size: Size, take samples: List<Segmentation>) -> Posterior {
   proved require samples.size >= 1 and every sample in samples { sample.size() == size }
+  claim identical(result.samples, samples)
 
   Posterior { size, samples }
 }
