@@ -125,47 +125,60 @@ asks about pieces that the minimum length and the required boundaries allow.
 
 ## What's proved
 
-- When `sample` succeeds, it returns as many segmentations as you asked for. Each covers the data
-  exactly once, keeps your required boundaries and has no piece under the minimum length.
-- Every option is used as you gave it. `sample` gives the same samples as plain.stet, which sets out
-  from your `start` with your `seed` and `prior`, and takes `burn_in` steps and then
+The proofs hold for any model. They're about calls that return, so they don't rule out a panic or
+running out of memory, and they assume that the model's functions return.
+
+**Your request**
+
+- `sample` refuses a request if the series is empty, the minimum is under 1, the size or the required
+  boundaries leave no room for it, or an option is out of range. It serves every other request, unless
+  the model gives an evidence or a level that isn't finite, and then it names that piece.
+- Your options reach the chain as you gave them. `sample` gives the same samples as plain.stet, which
+  sets out from your `start` with your `seed` and `prior`, and takes `burn_in` steps and then
   `steps_per_sample` for each sample, however large they are. `:fewest_pieces` has only your required
-  boundaries, and `:many_pieces` has no piece of 16 values, or of twice the minimum if that's more.
+  boundaries, and the pieces of `:many_pieces` are under 16 values, or twice the minimum if that's
+  more. The two versions share the step, so what it does with the prior is only tested.
 - `Counts` and `Measurements` have as many values as you gave them. `Counts` keeps each count, and
-  refuses the data only if it's empty, has a negative count or adds up to over 10^12. `Measurements`
+  refuses the data just if it's empty, has a negative count or adds up to over 10^12. `Measurements`
   refuses a NaN or an infinity, and gives the position of one.
-- The chance of a change at a position, or in a range, is the share of the samples that have one
-  there. It's exactly 0 only if none do, and exactly 1 only if all do. A required boundary inside the
-  data has a chance of 1, and a position under the minimum length from either end has 0.
-- `piece_counts()` lists just the numbers of pieces that were sampled, each once and in order, with
-  its share of the samples.
-- The curve has a point for each position, made from one level of each sample: that of its piece
-  which holds the position. Those levels are finite. Only a coverage outside 0 to 1 is refused.
+
+**The chain**
+
 - A step that rejects its proposal, has none or fails leaves the chain's boundaries as they were.
 - After every accepted move, some rolls of the dice make the next step propose its reverse, and that
   restores the boundaries exactly. Every move that the rules allow can be proposed. A move changes
   one boundary, adds or removes a pair, or replaces any number in a row with others. Each of those
   rolls is one that fair dice could show, and `sample`'s dice show just what std's generator draws.
+- **That proof stops at the generator.** It runs the real step on loaded dice, and doesn't show that
+  any seed gives those rolls. For most very long recuts none can, since a seed has only 64 bits.
+  `stet prove` calls the claims about loaded dice empty because they say nothing of the generator.
 
-  **That proof stops at the generator.** It runs the real step on loaded dice, and doesn't show that
-  any seed gives those rolls. For a long enough recut none does, since a seed has only 64 bits. That's
-  why `stet prove` calls the claims about loaded dice empty: they say nothing of `Rng`.
-- `sample` refuses a request if the series is empty, the minimum is under 1, no segmentation could
-  obey the rules, or an option is out of range. It serves every other request, unless the model
-  gives an evidence or a level that isn't finite, and then it names that piece.
+**The answer**
 
-The proofs are about calls that return, and assume that the model's functions return.
+- There are as many segmentations as you asked for. Each covers the data exactly once, keeps your
+  required boundaries and has no piece under the minimum length.
+- The chance of a change at a position, or in a range, is the share of the samples that have one
+  there. It's exactly 0 just if none do, and exactly 1 just if all do. A required boundary inside the
+  data has a chance of 1, and a position under the minimum length from either end has 0.
+- `piece_counts()` lists just the numbers of pieces that were sampled, each once and in order, with
+  its share of the samples.
+- The curve has a point for each position, made from one level of each sample: that of its piece
+  which holds the position. Only a coverage outside 0 to 1 is refused. Working out the mean and the
+  band from those levels is only tested.
 
 ## What's only tested
 
 - That segmentations turn up as often as they should. On series of up to 15 values, the tests find
   the exact chance of every move from every state, and check the whole step's detailed balance
   against the exact posterior. They do so with pruned sums too. On a series of 120 values, they
-  check it just as exactly for chosen moves, such as recuts of 16 to 40 pieces.
+  check it just as exactly for some drawn moves, such as recuts of 16 to 40 pieces.
 - That the real generator does propose the reverse of each move, in runs on 10 values.
 - The sums, against listing every segmentation, and the chance of each proposal made from them.
 - The two models' evidence and levels, against numerical integration and known means.
-- The mean and the band that the curve makes from those levels, and the refusal of bad data and settings.
+- The curve's means and bands, and the `disagreement` of two runs.
+- That a refused request gets the right reason, and that the models refuse a bad prior, or
+  measurements that are too far apart.
+- That a model is only asked about pieces that the rules allow.
 - That the default steps are enough for a short series with clear shifts. On 200 drawn series of
   three to five pieces, every chance is within 0.08 of the one from summing over every segmentation.
 - That they're enough when the data shifts faster than pieces can follow. The same 0.08 holds on 100
@@ -173,4 +186,8 @@ The proofs are about calls that return, and assume that the model's functions re
   Twenty years of seasonal counts, with each new year required, are within 0.1.
 - That the chain finds planted changes, in series of up to 100,000 values.
 
-A model's evidence and levels are checked at run time, and one that isn't finite fails the run.
+## What's checked at run time
+
+- A model's evidence and levels. One that isn't finite fails the run.
+- That two runs which are compared have the same size, and that `draw_gamma` gets a positive shape
+  and rate. Otherwise the call panics.
