@@ -130,9 +130,9 @@ running out of memory, and they assume that the model's functions return.
 
 **Your request**
 
-- `sample` refuses a request if the series is empty, the minimum is under 1, the size or the required
-  boundaries leave no room for it, or an option is out of range. It serves every other request, unless
-  the model gives an evidence or a level that isn't finite, and then it names that piece.
+- `sample` refuses a request if the minimum length is under 1, the size or the required boundaries
+  leave no room for it, or an option is out of range. It serves every other request, unless the
+  model gives an evidence or a level that isn't finite, and then it names that piece.
 - Your options reach the chain as you gave them. `sample` gives the same samples as plain.stet, which
   sets out from your `start` with your `seed` and `prior`, and takes `burn_in` steps and then
   `steps_per_sample` for each sample, however large they are. `:fewest_pieces` has only your required
