@@ -1,6 +1,7 @@
+import math
 import random { Rng }
 import ../models/counts { Counts }
-import ./exhaustive { exact_posterior }
+import ./exhaustive { every_segmentation, exact_posterior, log_weight }
 
 const series: List<Int> = [1, 0, 2, 6, 4, 7, 1, 3, 0, 0, 5, 2]
 
@@ -36,6 +37,29 @@ test "a sum that keeps every ending gives the exact posterior" {
 
   // The model isn't asked about a piece that the rules forbid.
   expect chances.size == used.size
+}
+
+// Gives each piece of eight values whatever log evidence it likes, up to thousands either way.
+data Arbitrary { evidence: [i8; 64] }
+
+Arbitrary is Model {
+  fn size(self) -> Size { 8 }
+  fn log_evidence(self, start: Int, end: Int) -> F64 { 30.0 * F64(@evidence[8 * start + end - 1]) }
+  fn draw_level(self, _start: Int, _end: Int, edit _rng: Rng) -> F64 { 0.0 }
+}
+
+test "a sum that's as wide as the series is exact for any model" (model: Arbitrary) {
+  min_length = each(1, 2)
+  chances = piece_chances(Sum { log_odds: 0.0, width: 8 }, model, Layout(8, min_length, []))
+  layouts = every_segmentation(8, min_length, [])
+  logs = layouts.map(edges => log_weight(edges, model, min_length, [], :change_chance(0.5)))
+  best = logs.max() else panic("one piece is allowed")
+  total = math.sum_of(logs, log => (log - best).exp())
+  for which, edges in layouts {
+    var product = 1.0
+    for i in 1..edges.size { product *= chances.get((edges[i - 1], edges[i])) else 0.0 }
+    expect product.is_near((logs[which] - best).exp() / total, 1e-9)
+  }
 }
 
 test "a narrow sum keeps the likeliest endings" {
