@@ -65,17 +65,21 @@ test "a sum that's as wide as the series is exact for any model" (model: Arbitra
 test "a narrow sum keeps the likeliest endings" {
   model = Counts(List.filled(100, 5) + List.filled(100, 50))
   chances = piece_chances(Sum { log_odds: -8.0, width: 4 }, model, Layout(200, 1, []))
-  expect chances.size <= 5 * 200
+
+  // Kept ends, rungs and the last end, or all from 0.
+  expect chances.size <= (4 + 6 + 1) * 199 + 200
   expect chances.get((0, 100)) is some(chance) and chance > 0.99
 }
 
-test "an ending that fits badly is dropped, but only after a minimum length" {
-  model = Counts(List.filled(30, 300) + List.filled(30, 900))
-  chances = piece_chances(Sum { log_odds: -5.0, width: 60 }, model, Layout(60, 7, []))
-
-  // A piece that runs to the end is implausible from 27, where it takes in a third 300. One that
-  // starts at 20 is the first with room to end at 27 instead.
-  expect chances.has((21, 60)) and not chances.has((20, 60))
+test "an end that fits badly at first is found again" {
+  // A piece that ends at 300 is the best only once it can take in both promotions.
+  model =
+    Counts(List.filled_by(400, at => if 100 <= at < 140 or 260 <= at < 300 { 900 } else { 300 }))
+  layout = Layout(400, 100, [])
+  exact = piece_chances(Sum { log_odds: -7.0, width: 400 }, model, layout)
+  narrow = piece_chances(Sum { log_odds: -7.0, width: 16 }, model, layout)
+  expect exact.get((100, 300)) is some(chance) and chance > 0.99
+  expect narrow.get((100, 300)) is some(chance) and chance > 0.99
 }
 
 data Flat { evidence: F64 }
