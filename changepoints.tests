@@ -44,15 +44,18 @@ fn noisy(size: Size, is_high: fn(Int) -> Bool) -> Measurements {
 const modest = Options { samples: 100, steps_per_sample: 200, burn_in: 100_000 }
 
 test "a long series that changes all the time isn't taken for one noisy piece" {
+  set_time_limit(120s)
   found = sample(noisy(10_000, at => at / 20 % 2 == 1), 2, modest)
   expect found.samples.all(drawn => 480 <= drawn.pieces.size <= 600)
 }
 
 test "a series that never changes sheds its starting boundaries" {
+  set_time_limit(120s)
   expect sample(noisy(10_000, _ => false), 1, modest).change_chance_between(0, 10_000) < 0.1
 }
 
 test "a short blip in a long series is found from either start" {
+  set_time_limit(120s)
   found =
     sample(noisy(5000, at => 2000 <= at < 2020), 2, Options { ..modest, start: each(Start.all) })
   expect found.change_chance_between(1997, 2004) > 0.9

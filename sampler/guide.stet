@@ -48,8 +48,8 @@ pub fn Guide.new<M: Model>(model: M, layout: Layout, prior: PriorWeights) -> Gui
 }
 
 // A sum gives every change the same odds, but the prior may raise them with the number of changes.
-// So this looks for odds that lead to as many changes as they suppose, from below and from above. A
-// series can have two answers, such as one noisy piece and many quiet ones, and then gets both.
+// So this looks for odds that lead to as many changes as they suppose. A series can have rival
+// answers, such as one noisy piece and many quiet ones, and then gets odds for each.
 fn likely_log_odds<M: Model>(
   model: M,
   layout: Layout,
@@ -59,19 +59,44 @@ fn likely_log_odds<M: Model>(
   claim if succeeds { result.size >= 1 }
   claim if fails reason { has_bad_evidence(model, reason) }
 
-  // As at the chain's start, pieces of 8 values count as many.
-  many_pieces = F64(layout.size) / F64(max(layout.min_length, 8))
-  var low = prior.log_odds_near(1.0), high = prior.log_odds_near(many_pieces)
+  // It searches from the longest pieces, those that the chain starts with and the shortest.
+  // A search that supposes too few changes never finds an answer that has many.
+  lengths = [layout.size, max(layout.min_length, 8), layout.min_length]
+  var found = distinct(lengths.map(length => prior.log_odds_near(F64(layout.size) / F64(length))))
   for _ in 0..4 {
-    if are_close(low, high) { break }
-    next_low = prior.log_odds_near(Sum { log_odds: low, width }.expected_pieces(model, layout))
-    next_high = prior.log_odds_near(Sum { log_odds: high, width }.expected_pieces(model, layout))
-    have_settled = are_close(low, next_low) and are_close(high, next_high)
-    (low, high) = (next_low, next_high)
+    invariant found.size >= 1
+
+    if found.size == 1 { break }
+    next = found.map(log_odds => {
+      prior.log_odds_near(Sum { log_odds, width }.expected_pieces(model, layout))
+    })
+
+    var have_settled = true
+    for i, log_odds in found {
+      if not are_close(log_odds, next[i]) { have_settled = false }
+    }
+
+    found = distinct(next)
     if have_settled { break }
   }
 
-  if are_close(low, high) { [(low + high) / 2.0] } else { [low, high] }
+  found
+}
+
+// Replaces neighbors that are close with their mean.
+fn distinct(all_log_odds: [F64]) -> List<F64> {
+  claim result.is_empty() == all_log_odds.is_empty()
+
+  var kept = List<F64>()
+  for log_odds in all_log_odds {
+    if edit kept.last() is some(last) and are_close(last, log_odds) {
+      last = (last + log_odds) / 2.0
+    } else {
+      kept.push(log_odds)
+    }
+  }
+
+  kept
 }
 
 fn are_close(log_odds: F64, other: F64) -> Bool { (log_odds - other).abs() < 1.0 }
