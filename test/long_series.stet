@@ -1,6 +1,6 @@
-// Runs a long series with the default options, and checks the answer against the planted levels.
+// Runs long series with the default steps, and checks the answers against the planted levels.
 
-import changepoints { Measurements }
+import changepoints { Measurements, Options }
 import random
 
 const size = 100_000
@@ -11,6 +11,11 @@ data WrongAnswer { what: Text }
 fn planted_level(at: Int) -> F64 { F64(at / piece_length % 3) * 2.0 }
 
 fn main() {
+  check_long_pieces()
+  check_short_pieces()
+}
+
+fn check_long_pieces() {
   var rng = random.new(1)
   values = List.filled_by(size, at => planted_level(at) + rng.normal())
   posterior = changepoints.sample(Measurements(values), min_length: 5)
@@ -33,5 +38,18 @@ fn main() {
 
   if not 0.88 < F64(inside) / F64(size) < 0.995 {
     fail WrongAnswer { what: "the 95% band holds {inside} of {size} levels" }
+  }
+}
+
+// No part of this square wave is worth cutting up until all of it is, so a chain that starts from
+// one piece has to place nearly 10,000 boundaries in one move.
+fn check_short_pieces() {
+  var rng = random.new(1)
+  wave = Measurements(List.filled_by(size, at => F64(at / 10 % 2) * 3.4 + rng.normal()))
+  posterior = changepoints.sample(wave, 7, Options { samples: 100, start: :fewest_pieces })
+  for count in posterior.piece_counts() {
+    if not 9500 <= count.pieces <= 10_000 {
+      fail WrongAnswer { what: "{count.pieces} pieces have a chance of {count.chance}" }
+    }
   }
 }
