@@ -1,3 +1,4 @@
+import random
 import ../models/counts { Counts }
 import ../models/measurements { Measurements }
 import ./exhaustive { EveryRoll, every_segmentation, exact_posterior }
@@ -68,4 +69,14 @@ test "a series that could be one noisy piece or many quiet ones gets odds for bo
   values = List.filled_by(1000, at => F64(at / 10 % 2) * 5.5 + F64(at % 2) * 2.0)
   [few, many] = odds_for(Measurements(values)) else panic("one odds")
   expect few < 0.002 and many > 0.04
+}
+
+test "a guide often cuts a clear series exactly right, however many pieces it has" {
+  size = 2 * each(10, 1000, 10_000)
+  model = Counts(List.filled_by(size, at => 100 + at / 2 % 2 * 900))
+  guide = narrow(model, Layout(size, 2, []))
+  right = List.filled_by(size / 2 - 1, i => 2 * i + 2)
+  stretch = Stretch { start: 0, end: size, min_length: 2, old_boundaries: right.size }
+  var rng = random.new(1)
+  expect List.filled_by(20, _ => guide.cut(stretch, edit rng)).count(cut => cut == right) >= 5
 }
