@@ -33,6 +33,7 @@ fn chances_by_every_roll(sampler: Sampler, layout: Layout) -> Map<Move, F64> {
 
 // This is detailed balance, which makes the posterior the chain's stationary distribution.
 test "under the posterior, as much chance flows from one layout to another as flows back" {
+  set_time_limit(120s)
   (size, min_length, required) =
     each<(Int, Int, List<Int>)>((6, 1, []), (8, 1, [3]), (11, 2, []), (14, 2, [3, 12]), (15, 3, []))
   expect_balance(size, min_length, required, has_narrow_sums: false, chances_by_every_roll)
@@ -124,6 +125,7 @@ fn LongMove.describes(self, move: Move, layout: Layout) -> Bool {
 }
 
 test "on a long series, as much chance flows along a long move as flows back" {
+  set_time_limit(120s)
   (required, prior) =
     each<(List<Int>, ChangePrior)>(([], :expected_changes(20.0)), ([9], :change_chance(0.3)))
   counts = List.filled_by(120, at => series[at % series.size] + at / 3 % 2 * 6)

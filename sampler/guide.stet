@@ -29,8 +29,9 @@ pub data Stretch { start: Int, end: Int, min_length: Int, old_boundaries: Size }
 const least_chance = 1e-4
 
 // How often a boundary is placed without looking at the table. That lets the guide propose anything
-// that the rules allow, so every move has a reverse.
-pub const blind_chance = 0.001
+// that the rules allow, so every move has a reverse. Each cut uses one of these. The first helps a
+// chain to leave boundaries that the table lacks, but would spoil nearly every cut of thousands.
+pub const blind_chances = [1e-3, 1e-9]
 
 // The layout has to have only its required boundaries.
 pub fn Guide.new<M: Model>(model: M, layout: Layout, prior: PriorWeights) -> Guide {
@@ -134,7 +135,9 @@ pub fn Guide.cut<D: Dice>(self, stretch: Stretch, edit dice: D) -> List<Int>? {
       and stretch.follows(boundaries, faces)
   }
 
-  table = @tables[dice.roll(@tables.size)]
+  way = dice.roll(2 * @tables.size)
+  table = @tables[way / 2]
+  blind_chance = blind_chances[way % 2]
   var boundaries = List<Int>(), at = stretch.start
   loop {
     invariant at == (boundaries.last() else stretch.start) and stretch.fits(boundaries)
@@ -146,7 +149,7 @@ pub fn Guide.cut<D: Dice>(self, stretch: Stretch, edit dice: D) -> List<Int>? {
 
     decreases stretch.end - at
 
-    next = table.next_boundary(at, stretch, edit dice) else return boundaries
+    next = table.next_boundary(at, stretch, blind_chance, edit dice) else return boundaries
     boundaries.push(next)
     at = next
     count = boundaries.size
@@ -184,14 +187,16 @@ fn Stretch.usual_count(self) -> Int { 2 * @old_boundaries + 4 }
 
 // Returns the log of the probability that `cut` returns these boundaries.
 pub fn Guide.log_chance(self, stretch: Stretch, boundaries: [Int]) -> F64 {
-  logs = @tables.map(table => {
+  logs = List.filled_by(2 * @tables.size, way => {
+    table = @tables[way / 2]
+    blind_chance = blind_chances[way % 2]
     var log = 0.0, at = stretch.start
     for next in boundaries {
-      log += table.chance(at, next, stretch).ln()
+      log += table.chance(at, next, stretch, blind_chance).ln()
       at = next
     }
 
-    log + table.chance(at, none, stretch).ln()
+    log + table.chance(at, none, stretch, blind_chance).ln()
   })
 
   largest = logs.max() else panic("a guide has a table")
@@ -202,7 +207,13 @@ pub fn Guide.log_chance(self, stretch: Stretch, boundaries: [Int]) -> F64 {
 
 // Returns none if the piece from `start` is the stretch's last, as it is when the chosen length
 // would leave no room for another.
-fn Table.next_boundary<D: Dice>(self, start: Int, stretch: Stretch, edit dice: D) -> Int? {
+fn Table.next_boundary<D: Dice>(
+  self,
+  start: Int,
+  stretch: Stretch,
+  blind_chance: F64,
+  edit dice: D,
+) -> Int? {
   longest = stretch.end - start - stretch.min_length
   if longest < stretch.min_length { return none }
   row = @rows[start]
@@ -216,7 +227,7 @@ fn Table.next_boundary<D: Dice>(self, start: Int, stretch: Stretch, edit dice: D
 }
 
 // Returns the probability that `next_boundary` returns `next`.
-fn Table.chance(self, start: Int, next: Int?, stretch: Stretch) -> F64 {
+fn Table.chance(self, start: Int, next: Int?, stretch: Stretch, blind_chance: F64) -> F64 {
   longest = stretch.end - start - stretch.min_length
   if longest < stretch.min_length { return 1.0 }
   row = @rows[start]

@@ -8,7 +8,7 @@ import ../models/counts { Counts }
 import ./chain { step }
 import ./dice { Dice }
 import ./exhaustive { EveryRoll }
-import ./guide { Guide, blind_chance }
+import ./guide { Guide, blind_chances }
 import ./layout { Layout }
 import ./move { Move }
 import ./prior { PriorWeights }
@@ -20,7 +20,8 @@ pub data Sampler { model: Counts, weights: PriorWeights, guide: Guide }
 // propose if it placed no more.
 data Route { faces: List<Int>, chance: F64, so_far: Move? }
 
-// The roll that picks the guide's table, after one for the kind of move and five for the stretch.
+// The roll that picks the guide's table and blind chance, after one for the kind of move and five
+// for the stretch.
 const table_roll = 6
 
 fn Route.goes_on_like(self, other: Route) -> Bool {
@@ -106,7 +107,7 @@ Follower is Dice {
   }
 
   fn flip(edit self, probability: F64) -> Bool {
-    if @has_gone_on and probability == blind_chance { @has_stopped = true }
+    if @has_gone_on and blind_chances.has(probability) { @has_stopped = true }
     @has_stopped or @show((edit dice) => Int(dice.flip(probability))) == 1
   }
 }
