@@ -64,6 +64,10 @@ test "series with no noise are accepted" {
   expect model.log_evidence(0, 1).is_finite() and model.log_evidence(0, values.size).is_finite()
 }
 
+test "a series of zeros is accepted with a spread" {
+  expect Measurements([0.0, 0.0, 0.0], MeasurementPrior { spread: 1.0 }) succeeds
+}
+
 test "any values are either refused or have finite evidence" (values: List<F64>) {
   model = Measurements(values) catch _ { return }
   for end in 1..=values.size { expect model.log_evidence(end / 2, end).is_finite() }
