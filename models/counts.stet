@@ -31,6 +31,9 @@ pub fn Counts.new(counts: [Int], prior: CountPrior = CountPrior {}) -> Counts fa
     and counts.sum() <= 1_000_000_000_000
   claim (succeeds or fails :bad_setting(_)) == are_valid
 
+  // A refusal never blames a mean that the caller didn't give.
+  claim if fails :bad_setting(name) { name == "shape" or (name == "mean" and prior.mean is not none) }
+
   largest = counts.max() else fail :no_data
   var totals: List<Int> = [0]
   for at, count in counts {

@@ -68,6 +68,22 @@ test "a series of zeros is accepted with a spread" {
   expect Measurements([0.0, 0.0, 0.0], MeasurementPrior { spread: 1.0 }) succeeds
 }
 
+test "an ordinary prior is accepted, whichever fields it sets and however quiet the series is" {
+  scale = each(0.0, 1e-200, 1e-20, 1.0)
+  values = each<List<F64>>([1.0], [1.0, 1.0, 1.0], [0.0, 0.0, 0.0, 1.0], readings)
+  prior = MeasurementPrior {
+    center: each<F64?>(none, 0.0),
+    spread: each<F64?>(none, 0.001, 1000.0),
+    noise: each<F64?>(none, 0.001, 1000.0),
+  }
+
+  model = Measurements(values.map(value => value * scale), prior)
+  var rng = random.new(1)
+  for end in 1..=values.size {
+    expect model.log_evidence(0, end).is_finite() and model.draw_level(0, end, edit rng).is_finite()
+  }
+}
+
 test "any values are either refused or have finite evidence" (values: List<F64>) {
   model = Measurements(values) catch _ { return }
   for end in 1..=values.size { expect model.log_evidence(end / 2, end).is_finite() }
