@@ -32,7 +32,9 @@ pub fn Counts.new(counts: [Int], prior: CountPrior = CountPrior {}) -> Counts fa
   claim (succeeds or fails :bad_setting(_)) == are_valid
 
   // A refusal never blames a mean that the caller didn't give.
-  claim if fails :bad_setting(name) { name == "shape" or (name == "mean" and prior.mean is not none) }
+  claim if fails :bad_setting(name) {
+    name == "shape" or (name == "mean" and prior.mean is not none)
+  }
 
   largest = counts.max() else fail :no_data
   var totals: List<Int> = [0]
@@ -48,7 +50,10 @@ pub fn Counts.new(counts: [Int], prior: CountPrior = CountPrior {}) -> Counts fa
   shape = prior.shape
   if not gamma.is_valid_shape(shape) { fail :bad_setting("shape") }
   rate = shape / (prior.mean else F64(max(largest, 1)))
-  if not (rate > 0.0 and rate.is_finite()) { fail :bad_setting("mean") }
+  if not (rate > 0.0 and rate.is_finite()) {
+    fail :bad_setting(if prior.mean is none { "shape" } else { "mean" })
+  }
+
   Counts { totals, shape, rate, prior_log_integral: gamma.log_integral(shape, rate) }
 }
 

@@ -59,11 +59,13 @@ pub fn Measurements.new(
     fail :measurements_too_far_apart
   }
 
-  center_weight = 1.0 / (prior.spread.map(spread => spread / noise) else farthest).powi(2)
-  if not is_positive(center_weight) { fail :bad_setting("spread") }
+  center_weight = (prior.spread.map(spread => noise / spread) else (1.0 / farthest)).powi(2)
+  if not center_weight.is_finite() { fail :bad_setting("spread") }
+
+  // With next to no noise, the weight rounds to 0, so its log has to come from the spread.
+  log_spread = prior.spread.map(spread => spread.ln() - noise.ln()) else farthest.ln()
   shape = prior.noise_weight / 2.0
-  prior_log_integral =
-    Belief { mean: 0.0, weight: center_weight, shape, rate: shape }.log_integral()
+  prior_log_integral = gamma.log_integral(shape, shape) + log_spread
   Measurements { tree: MomentTree(scaled), center, noise, center_weight, shape, prior_log_integral }
 }
 
