@@ -52,6 +52,19 @@ test "the default prior doesn't depend on the units" {
   expect converted.log_evidence(1, 4).is_near(Measurements(readings).log_evidence(1, 4), 1e-6)
 }
 
+// Returns the mean and standard deviation of a piece's level.
+fn level_of(model: Measurements, start: Int, end: Int) -> (F64, F64) {
+  var rng = random.new(1)
+  levels = List.filled_by(200, _ => model.draw_level(start, end, edit rng))
+  mean = math.sum(levels) / 200.0
+  (mean, (math.sum_of(levels, level => (level - mean).powi(2)) / 200.0).sqrt())
+}
+
+test "readings keep their level after a longer run of fill values" {
+  model = Measurements(List.filled(6, 1e20) + readings, MeasurementPrior { noise: 1.5 })
+  expect level_of(model, 6, 11).0.is_near(11.48, 0.2)
+}
+
 test "shifts aren't mistaken for noise" {
   var rng = random.new(1)
   values = List.filled_by(4000, i => F64(i / 500) * 1000.0 + 2.0 * rng.normal())
