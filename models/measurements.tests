@@ -65,6 +65,23 @@ test "readings keep their level after a longer run of fill values" {
   expect level_of(model, 6, 11).0.is_near(11.48, 0.2)
 }
 
+type Far = Int where -100 <= it <= 100
+
+// Returns a power of ten from 1,000 up, with either sign.
+fn far_value(far: Far) -> F64 {
+  (10.0).powi(3 + far.abs()) * if far < 0 { -1.0 } else { 1.0 }
+}
+
+test "a piece's level comes from its own values, however far the others and the center are" (
+  others: Far,
+  center: Far?,
+) {
+  prior = MeasurementPrior { center: center.map(far_value), noise: 1.5, noise_weight: 1000.0 }
+  model = Measurements(readings + List.filled(each(1, 6), far_value(others)), prior)
+  (mean, deviation) = level_of(model, 0, 5)
+  expect mean.is_near(11.48, 0.2) and deviation.is_near(1.5 / (5.0).sqrt(), 0.15)
+}
+
 test "shifts aren't mistaken for noise" {
   var rng = random.new(1)
   values = List.filled_by(4000, i => F64(i / 500) * 1000.0 + 2.0 * rng.normal())
