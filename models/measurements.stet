@@ -20,12 +20,14 @@ pub data MeasurementPrior {
   noise_weight: F64 = 2.0,
 }
 
-// The tree holds each value as `(value - center) / noise`. In those units the prior's mean is 0,
-// and counts for `center_weight` values. Its precision has `shape` as both its shape and its rate.
+// The tree holds each value as `(value - origin) / noise`. In those units the prior's mean is
+// `center`, which counts for `center_weight` values, and its precision has `shape` as both its
+// shape and its rate.
 pub type Measurements {
   tree: MomentTree,
-  center: F64,
+  origin: F64,
   noise: F64,
+  center: F64,
   center_weight: F64,
   shape: F64,
   prior_log_integral: F64,
@@ -50,9 +52,8 @@ pub fn Measurements.new(
 
   center = prior.center else median(values)
   noise = prior.noise else estimate_noise(values, center)
-  scaled = values.map(value => (value - center) / noise)
   var farthest = 1.0
-  for value in scaled { farthest = max(farthest, value.abs()) }
+  for value in values { farthest = max(farthest, ((value - center) / noise).abs()) }
 
   // This bounds every piece's scatter.
   if not (noise.is_finite() and (4.0 * F64(values.size) * farthest * farthest).is_finite()) {
@@ -65,8 +66,24 @@ pub fn Measurements.new(
   // With next to no noise, the weight rounds to 0, so its log has to come from the spread.
   log_spread = prior.spread.map(spread => spread.ln() - noise.ln()) else farthest.ln()
   shape = prior.noise_weight / 2.0
-  prior_log_integral = gamma.log_integral(shape, shape) + log_spread
-  Measurements { tree: MomentTree(scaled), center, noise, center_weight, shape, prior_log_integral }
+  origin = nearest_to_zero(values)
+  Measurements {
+    tree: MomentTree(values.map(value => (value - origin) / noise)),
+    origin,
+    noise,
+    center: (center - origin) / noise,
+    center_weight,
+    shape,
+    prior_log_integral: gamma.log_integral(shape, shape) + log_spread,
+  }
+}
+
+// Returns the point in the values' range that's nearest to 0. Subtracting it makes no value larger,
+// so none loses its digits, as it would to a far center.
+fn nearest_to_zero(values: [F64]) -> F64 {
+  var least = F64.infinity(), most = -F64.infinity()
+  for value in values { (least, most) = (min(least, value), max(most, value)) }
+  (0.0).clamp(least, most)
 }
 
 pub Measurements is Model {
@@ -80,16 +97,17 @@ pub Measurements is Model {
   fn draw_level(self, start: Int, end: Int, edit rng: Rng) -> F64 {
     belief = @posterior(start, end)
     deviation = belief.rate.sqrt() / (belief.weight * gamma.draw(belief.shape, edit rng)).sqrt()
-    @center + @noise * (belief.mean + deviation * rng.normal())
+    @origin + @noise * (belief.mean + deviation * rng.normal())
   }
 }
 
 fn Measurements.posterior(self, start: Int, end: Int) -> Belief {
   piece = @tree.between(start, end)
   weight = @center_weight + piece.count
-  surprise = piece.mean * piece.mean * piece.count * (@center_weight / weight)
+  center_share = @center_weight / weight
+  surprise = (piece.mean - @center).powi(2) * piece.count * center_share
   Belief {
-    mean: piece.mean * (piece.count / weight),
+    mean: piece.mean * (piece.count / weight) + @center * center_share,
     weight,
     shape: @shape + piece.count / 2.0,
     rate: @shape + (piece.scatter + surprise) / 2.0,
