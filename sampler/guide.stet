@@ -68,13 +68,12 @@ fn likely_log_odds<M: Model>(
     invariant found.size >= 1
 
     if found.size == 1 { break }
-    next = found.map(log_odds => {
-      prior.log_odds_near(Sum { log_odds, width }.expected_pieces(model, layout))
-    })
-
-    var have_settled = true
-    for i, log_odds in found {
-      if not are_close(log_odds, next[i]) { have_settled = false }
+    var next = List<F64>(), have_settled = true
+    for supposed in found {
+      pieces = Sum { log_odds: supposed, width }.expected_pieces(model, layout)
+      log_odds = prior.log_odds_near(pieces)
+      if not are_close(supposed, log_odds) { have_settled = false }
+      next.push(log_odds)
     }
 
     found = distinct(next)
