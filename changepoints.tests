@@ -1,3 +1,5 @@
+import sim
+import tasks
 import ./sampler/exhaustive { exact_posterior, obeys }
 
 const brief = Options { samples: 20, steps_per_sample: 10, burn_in: 0 }
@@ -79,6 +81,16 @@ test "more steps than the defaults are all taken" {
   late = sample(series, 4, Options { samples: 1, burn_in: 250_000, steps_per_sample: 1 })
   slow = sample(series, 4, Options { samples: 1, burn_in: 0, steps_per_sample: 250_001 })
   expect late.samples == slow.samples
+}
+
+test "the default options are those in README.md" {
+  expect Options {} == Options {
+    required: [],
+    prior: :expected_changes(1.0),
+    samples: 1000,
+    start: :many_pieces,
+    seed: 0,
+  }
 }
 
 test "the default steps grow with a long series" {
@@ -193,4 +205,20 @@ NoLevel is Model {
 
 test "a level that isn't finite is refused" {
   expect sample(NoLevel {}, 2, brief) fails :bad_level(0, 3)
+}
+
+test "comparing runs of different sizes panics" {
+  sim.allow_panics(1)
+  (short, long) = (sample(Counts(visits[..5]), 1, brief), sample(Counts(visits), 1, brief))
+  expect tasks.isolated(() => short.disagreement(long)) fails tasks.StopReport { .. }
+}
+
+test "a gamma draw panics unless its shape and rate are positive" {
+  sim.allow_panics(1)
+  bad = each(0.0, -1.0, F64.nan())
+  (shape, rate) = each((bad, 1.0), (1.0, bad))
+  expect tasks.isolated(() => {
+    var rng = random.new(0)
+    draw_gamma(shape, rate, edit rng)
+  }) fails tasks.StopReport { .. }
 }

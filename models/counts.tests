@@ -28,6 +28,11 @@ test "a level weighs the prior against the piece's counts" {
   expect mean_level(model, 1, 4).is_near((2.0 + 8.0) / (0.5 + 3.0), 0.03)
 }
 
+test "the default prior is the one that its fields describe" {
+  (counts, mean) = each<(List<Int>, F64)>(([3, 9, 0], 9.0), ([0, 0], 1.0))
+  expect Counts(counts) == Counts(counts, CountPrior { mean, shape: 0.5 })
+}
+
 test "the default prior doesn't flatten a burst in a quiet series" {
   var counts = List.filled(1000, 0)
   counts[500] = 100

@@ -46,6 +46,18 @@ test "the evidence and the levels agree with numerical integration" {
   expect (squares / 40_000.0 / variance).is_near(1.0, 0.04)
 }
 
+test "the default prior is the one that its fields describe" {
+  (values, center, spread, noise) = each<(List<F64>, F64, F64, F64)>(
+    (readings, 12.0, 2.9, 1.5 / median_step),
+    ([1.0, 1.0, 1.0, 1.0, 5.0], 1.0, 4.0, (2.0).sqrt()),
+    ([1.0, 2.0, 1.0], 1.0, 1.0 / median_step, 1.0 / median_step),
+  )
+  spelled_out = Measurements(values, MeasurementPrior { center, spread, noise, noise_weight: 2.0 })
+  for end in 1..=values.size {
+    expect Measurements(values).log_evidence(0, end).is_near(spelled_out.log_evidence(0, end), 1e-9)
+  }
+}
+
 test "the default prior doesn't depend on the units" {
   (scale, offset) = each((1e-200, 0.0), (1e200, 0.0), (-1.8, 32.0), (1.0, 1e6))
   converted = Measurements(readings.map(value => value * scale + offset))
