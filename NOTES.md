@@ -1,7 +1,18 @@
 # Notes
 
 ## Open questions
-None.
+- Should the default steps grow with the number of pieces? They depend only on the size, so with
+  10,000 pieces two runs' chances can differ by 0.3. Ten times the steps take four times as long.
+- Should `sample` run both starts, and refuse when they disagree? It runs one. On a long series with
+  two close rival answers, some of its samples can keep to the wrong one, and only a second run shows
+  it. Running both would take up to twice as long.
+- Should `Measurements` take the instrument's resolution? It treats a run of equal readings as a
+  quiet piece, so 5,000 steady readings that are rounded to three or four times their noise get
+  about 200 pieces by default, and three or four with `noise_weight: 1000.0`.
+- Should the default priors resist a wild value? They span the data's range, so one value of 1e37
+  hides a shift of twice the noise in 200 others. A narrower default would drag real bursts down.
+- Rule 5 is read as "some rolls of fair dice propose the reverse". No 64-bit seed gives those rolls
+  for most very long recuts. A stricter reading would mean giving those recuts up.
 
 ## What must always hold
 1. Every segmentation that I get covers my data exactly once.
@@ -28,4 +39,6 @@ None.
 - Missing values aren't supported: a NaN or an infinity is refused with its position.
 - Measurements that are all equal, or a single one, are taken to have no noise, so their band has no
   width unless the prior gives a `noise`.
+- Measurements over about 1e150 times their noise from the center are refused as too far apart. That
+  includes a noiseless decay toward 0, unless the prior gives a `noise`.
 - Comparing runs on series of different sizes is a caller's mistake, and panics.

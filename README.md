@@ -64,20 +64,20 @@ it's much more, raise `steps_per_sample` and `burn_in`. Agreement isn't proof, s
 fall into the same trap. These can still trap a run, or slow it down:
 
 - **A long series with two very different explanations,** such as measurements that could be one
-  noisy piece or thousands of quiet ones. A run may keep to the wrong one for some or all of its
-  samples, or misjudge their odds if they're close. This has shown up at 100,000 values, from either
-  start. Compare the two starts' `piece_counts()`, and raise `burn_in`.
-- **Faint or gradual changes in a long series.** Beyond about 1,400 values, the sums keep only the
-  likeliest ends for each piece, down to 64 from about 30,000 values. What they miss is left to moves
-  of one or two boundaries, which are slower and which the minimum length can wedge. With hundreds of
-  such changes, runs have differed by up to 0.2.
+  noisy piece or thousands of quiet ones. If their odds are close, a run may misjudge them, or keep
+  to the wrong one for some of its samples. This has shown up at 100,000 values. Compare the two
+  starts' `piece_counts()`, and raise `burn_in`.
+- **Faint or gradual changes in a long series.** Beyond about 1,400 values, the sums try only some
+  ends for each piece: the likeliest ones, down to 64 from about 30,000 values, and a spread of
+  others. What they miss is left to moves of one or two boundaries, which are slower and which the
+  minimum length can wedge. With hundreds of such changes, runs have differed by up to 0.1.
 - **A thousand pieces or more.** Each boundary gets few steps, so its chance is noisier. Runs have
   differed by up to 0.2 with 1,000 pieces, and 0.4 with 10,000. Raise `steps_per_sample`.
 
-With the defaults, up to 10,000 measurements take 0.5 to 2.5 seconds, 100,000 take 5 to 10 seconds,
-and a million take one to two minutes. Counts take about half as long. About a third of the time goes
-to the sums, and asking for fewer steps doesn't save that. The sums usually take 100 to 500 bytes for
-each value, and the samples about 50 bytes for each of their pieces.
+With the defaults, up to 10,000 measurements take 0.5 to 2.5 seconds, 100,000 take 5 to 15 seconds,
+and a million take one to three minutes. Counts take about half as long. Half or more of the time
+can go to the sums, and asking for fewer steps doesn't save that. The sums usually take 100 to 500
+bytes for each value, and the samples about 50 bytes for each of their pieces.
 
 ## Models
 
@@ -120,8 +120,8 @@ Waits is Model {
 }
 ```
 
-A run asks for the evidence of millions of pieces, so for a long series keep running totals. It only
-asks about pieces that the minimum length and the required boundaries allow.
+A run asks for the evidence of millions of pieces, of every length, so for a long series keep running
+totals. It only asks about pieces that the minimum length and the required boundaries allow.
 
 ## What's proved
 
@@ -174,7 +174,8 @@ running out of memory, and they assume that the model's functions return.
   check it just as exactly for some drawn moves, such as recuts of 16 to 40 pieces.
 - That the real generator does propose the reverse of each move, in runs on 10 values.
 - The sums, against listing every segmentation, and the chance of each proposal made from them.
-- The two models' evidence and levels, against numerical integration and known means.
+- The two models' evidence and levels, against numerical integration and known means, and their
+  default priors. That they accept an ordinary prior, and that `Measurements` keeps its values.
 - The curve's means and bands, and the `disagreement` of two runs.
 - That a refused request gets the right reason, and that the models refuse a bad prior, or
   measurements that are too far apart.
@@ -184,6 +185,8 @@ running out of memory, and they assume that the model's functions return.
 - That they're enough when the data shifts faster than pieces can follow. The same 0.08 holds on 100
   drawn series of promotions, waves, short runs and repeating patterns, of a few hundred values.
   Twenty years of seasonal counts, with each new year required, are within 0.1.
+- That they're enough for pieces of 1 to 5 values, to the same 0.08. Drawn series of 30,000 values or
+  more, with a minimum length of 360 or a prior that makes changes costly, are within 0.1.
 - That the chain finds planted changes, in series of up to 100,000 values.
 
 ## What's checked at run time
