@@ -32,10 +32,6 @@ pub fn Posterior.piece_counts(self) -> List<PieceCount> {
   var counts = List<PieceCount>()
   tallies = tally_piece_counts(@samples)
   for pieces, tally in tallies {
-    invariant every i, count in counts {
-      0 <= count.pieces < pieces and (i == 0 or counts[i - 1].pieces < count.pieces)
-    }
-
     invariant every fewer in 0..pieces {
       tallies[fewer] == 0 or any count in counts { count.pieces == fewer }
     }

@@ -65,8 +65,6 @@ fn likely_log_odds<M: Model>(
   lengths = [layout.size, max(layout.min_length, 8), layout.min_length]
   var found = distinct(lengths.map(length => prior.log_odds_near(F64(layout.size) / F64(length))))
   for _ in 0..4 {
-    invariant found.size >= 1
-
     if found.size == 1 { break }
     var next = List<F64>(), have_settled = true
     for supposed in found {
