@@ -22,7 +22,8 @@
 5. Every accepted move has a reverse move that the sampler could have proposed.
 6. In a long run, each segmentation turns up as often as my data, model and prior say it should,
    however many ways there are to move to it or away from it.
-7. Input that can't give a sound answer is refused with a reason, and is never quietly altered.
+7. Input that can't give a sound answer is refused with a reason, and is never quietly altered. My
+   readings are used as I gave them, whichever piece they're in and however far from the rest.
 
 ## Other rules
 - SPEC.md's "odds of each piece count" are probabilities.

@@ -141,6 +141,9 @@ running out of memory, and they assume that the model's functions return.
 - `Counts` and `Measurements` have as many values as you gave them. `Counts` keeps each count, and
   refuses the data just if it's empty, has a negative count or adds up to over 10^12. `Measurements`
   refuses a NaN or an infinity, and gives the position of one.
+- `Measurements` stores every reading in its place, however far it is from the rest. It only changes
+  the units: it subtracts one number from them all, which is between 0 and each of them, and divides
+  them all by another. Working out a piece's evidence and level from what's stored is only tested.
 
 **The chain**
 
@@ -175,7 +178,9 @@ running out of memory, and they assume that the model's functions return.
 - That the real generator does propose the reverse of each move, in runs on 10 values.
 - The sums, against listing every segmentation, and the chance of each proposal made from them.
 - The two models' evidence and levels, against numerical integration and known means, and their
-  default priors. That they accept an ordinary prior, and that `Measurements` keeps its values.
+  default priors. That they accept an ordinary prior.
+- That a piece's evidence and level are those of its readings as you gave them, on drawn series with
+  readings of either sign up to 1e140.
 - The curve's means and bands, and the `disagreement` of two runs.
 - That a refused request gets the right reason, and that the models refuse a bad prior, or
   measurements that are too far apart.

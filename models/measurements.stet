@@ -42,6 +42,18 @@ pub fn Measurements.new(
 ) -> Measurements fails Problem {
   claim if succeeds { result.size() == values.size >= 1 }
 
+  // It holds every reading in its place, with nothing changed but the units.
+  claim if succeeds {
+    every at, value in values {
+      identical(result.tree.value_at(at), (value - result.origin) / result.noise)
+    }
+  }
+
+  // Subtracting the origin makes no reading larger, so it can't round one away.
+  claim if succeeds {
+    every value in values { min(value, 0.0) <= result.origin <= max(value, 0.0) }
+  }
+
   // A missing value is never skipped or filled in.
   claim if values.any(value => not value.is_finite()) { fails :not_finite(_) }
   claim if fails :not_finite(at) { 0 <= at < values.size and not values[at].is_finite() }
@@ -81,8 +93,19 @@ pub fn Measurements.new(
 // Returns the point in the values' range that's nearest to 0. Subtracting it makes no value larger,
 // so none loses its digits, as it would to a far center.
 fn nearest_to_zero(values: [F64]) -> F64 {
+  claim if values.all(value => value.is_finite()) {
+    every value in values { min(value, 0.0) <= result <= max(value, 0.0) }
+  }
+
   var least = F64.infinity(), most = -F64.infinity()
-  for value in values { (least, most) = (min(least, value), max(most, value)) }
+  for at, value in values {
+    invariant if values.all(each => each.is_finite()) {
+      not least.is_nan() and not most.is_nan() and every i in 0..at { least <= values[i] <= most }
+    }
+
+    (least, most) = (min(least, value), max(most, value))
+  }
+
   (0.0).clamp(least, most)
 }
 

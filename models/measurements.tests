@@ -1,5 +1,5 @@
 import math { tau }
-import random
+import random { Rng }
 
 const readings: List<F64> = [10.2, 9.1, 13.5, 12.0, 12.6]
 const known = MeasurementPrior { center: 11.0, spread: 3.0, noise: 1.5, noise_weight: 4.0 }
@@ -92,6 +92,80 @@ test "a piece's level comes from its own values, however far the others and the 
   model = Measurements(readings + List.filled(each(1, 6), far_value(others)), prior)
   (mean, deviation) = level_of(model, 0, 5)
   expect mean.is_near(11.48, 0.2) and deviation.is_near(1.5 / (5.0).sqrt(), 0.15)
+}
+
+// Returns up to five runs of readings, each at a level of any size and either sign.
+fn far_readings(edit rng: Rng) -> List<F64> {
+  var values = List<F64>()
+  largest_power = [3, 12, 40, 140][rng.below(4)]
+  for _ in 0..rng.between(1, 5) {
+    level = (10.0).powi(rng.between(-3, largest_power)) * rng.normal()
+    noise = max(1.0, level.abs() / 1000.0)
+    longest = [1, 20, 500][rng.below(3)]
+    for _ in 0..rng.between(1, longest) { values.push(level + noise * rng.normal()) }
+  }
+
+  values
+}
+
+// The textbook's formulas, which work straight from a piece's readings in their own units.
+data PlainModel { center: F64, spread: F64, noise: F64, noise_weight: F64 }
+
+// The level is the mean, plus the deviation times a draw from Student's t.
+data PlainAnswer { log_evidence: F64, mean: F64, deviation: F64, degrees: F64 }
+
+fn PlainModel.new(values: [F64], prior: MeasurementPrior) -> PlainModel {
+  center = prior.center else median(values)
+  noise = prior.noise else estimate_noise(values, center)
+  farthest = values.map(value => (value - center).abs()).max() else panic("there are values")
+  spread = prior.spread else max(farthest, noise)
+  PlainModel { center, spread, noise, noise_weight: prior.noise_weight }
+}
+
+fn PlainModel.answer(self, piece: [F64]) -> PlainAnswer {
+  (count, center_weight) = (F64(piece.size), (@noise / @spread).powi(2))
+  weight = count + center_weight
+  mean = math.sum(piece) / count
+  degrees = @noise_weight + count
+  squares = @noise_weight
+    + math.sum_of(piece, value => ((value - mean) / @noise).powi(2))
+    + ((mean - @center) / @noise).powi(2) * count * center_weight / weight
+
+  after = (degrees / 2.0).ln_gamma() - degrees / 2.0 * (squares / 2.0).ln()
+  before = (@noise_weight / 2.0).ln_gamma() - @noise_weight / 2.0 * (@noise_weight / 2.0).ln()
+  PlainAnswer {
+    log_evidence: after - before + @noise.ln() - @spread.ln() - weight.ln() / 2.0,
+    mean: (count * mean + center_weight * @center) / weight,
+    deviation: @noise * (squares / degrees / weight).sqrt(),
+    degrees,
+  }
+}
+
+fn draw_t(degrees: F64, edit rng: Rng) -> F64 {
+  (degrees / 2.0 / gamma.draw(degrees / 2.0, edit rng)).sqrt() * rng.normal()
+}
+
+test "every piece's evidence and level come from its readings as they were given" (seed: Int) {
+  var rng = random.new(seed)
+  values = far_readings(edit rng)
+  prior = MeasurementPrior {
+    center: if rng.chance(0.5) { 0.0 } else { none },
+    spread: if rng.chance(0.5) { 1e145 } else { none },
+    noise: if rng.chance(0.5) { 1.0 } else { none },
+  }
+
+  (model, plain) = (Measurements(values, prior), PlainModel(values, prior))
+  for start in 0..values.size {
+    // Each reading is tried alone, and with some of those that follow it.
+    for end in [start + 1, rng.between(start + 1, values.size)] {
+      PlainAnswer { log_evidence, mean, deviation, degrees } = plain.answer(values[start..end])
+      expect model.log_evidence(start, end).is_near(log_evidence, 1e-6)
+
+      var same_rng = copy rng
+      level = mean + deviation * draw_t(degrees, edit same_rng)
+      expect model.draw_level(start, end, edit rng).is_near(level, 1e-9 * mean.hypot(deviation))
+    }
+  }
 }
 
 test "shifts aren't mistaken for noise" {

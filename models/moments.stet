@@ -20,6 +20,9 @@ fn Moments.merged(self, other: Moments) -> Moments {
 pub type MomentTree { nodes: List<Moments> }
 
 pub fn MomentTree.new(values: [F64]) -> MomentTree {
+  claim result.size() == values.size
+  claim every at, value in values { identical(result.value_at(at), value) }
+
   var nodes = List.filled(values.size, no_values)
   for value in values {
     nodes.push(Moments { count: 1.0, mean: value, scatter: 0.0 })
@@ -30,6 +33,8 @@ pub fn MomentTree.new(values: [F64]) -> MomentTree {
 }
 
 pub fn MomentTree.size(self) -> Size { @nodes.size / 2 }
+
+pub spec fn MomentTree.value_at(self, at: Int) -> F64 { @nodes[@size() + at].mean }
 
 pub fn MomentTree.between(self, start: Int, end: Int) -> Moments {
   require 0 <= start < end <= @size()
