@@ -18,6 +18,8 @@ pub data MeasurementPrior {
   noise: F64? = none,
   // How many values `noise` counts for. A large weight gives every piece the same noise.
   noise_weight: F64 = 2.0,
+  // The step that the values were rounded to, in their own units, or 0 if they're exact.
+  resolution: F64 = 0.0,
 }
 
 // The tree holds each value as `(value - origin) / noise`. In those units the prior's mean is

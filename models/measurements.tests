@@ -205,6 +205,11 @@ test "any values are either refused or have finite evidence" (values: List<F64>)
   for end in 1..=values.size { expect model.log_evidence(end / 2, end).is_finite() }
 }
 
+test "a resolution that's negative or isn't finite is refused" {
+  resolution = each(-1.0, -F64.smallest_normal(), F64.nan(), F64.infinity(), -F64.infinity())
+  expect Measurements(readings, MeasurementPrior { resolution }) fails :bad_setting("resolution")
+}
+
 test "bad measurements and priors are refused" {
   expect Measurements([]) fails :no_data
   expect Measurements([1.0, F64.nan()]) fails :not_finite(1)
