@@ -24,6 +24,7 @@
    however many ways there are to move to it or away from it.
 7. Input that can't give a sound answer is refused with a reason, and is never quietly altered. My
    readings are used as I gave them, whichever piece they're in and however far from the rest.
+8. When I give the resolution, rounding alone doesn't make a steady series look as if it changed.
 
 ## Other rules
 - SPEC.md's "odds of each piece count" are probabilities.
