@@ -6,9 +6,6 @@
 - Should `sample` run both starts, and refuse when they disagree? It runs one. On a long series with
   two close rival answers, some of its samples can keep to the wrong one, and only a second run shows
   it. Running both would take up to twice as long.
-- Should `Measurements` take the instrument's resolution? It treats a run of equal readings as a
-  quiet piece, so 5,000 steady readings that are rounded to three or four times their noise get
-  about 200 pieces by default, and three or four with `noise_weight: 1000.0`.
 - Should the default priors resist a wild value? They span the data's range, so one value of 1e37
   hides a shift of twice the noise in 200 others. A narrower default would drag real bursts down.
 - Rule 5 is read as "some rolls of fair dice propose the reverse". No 64-bit seed gives those rolls
@@ -40,7 +37,7 @@
 - Counts may add up to at most 10^12, since beyond that rounding would distort the odds.
 - Missing values aren't supported: a NaN or an infinity is refused with its position.
 - Measurements that are all equal, or a single one, are taken to have no noise, so their band has no
-  width unless the prior gives a `noise`.
+  width unless the prior gives a `noise` or a `resolution`.
 - Measurements over about 1e150 times their noise from the center are refused as too far apart. That
-  includes a noiseless decay toward 0, unless the prior gives a `noise`.
+  includes a noiseless decay toward 0, unless the prior gives a `noise` or a `resolution`.
 - Comparing runs on series of different sizes is a caller's mistake, and panics.

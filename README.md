@@ -84,11 +84,35 @@ bytes for each value, and the samples about 50 bytes for each of their pieces.
 - `Counts(counts)` gives each piece a Poisson rate. Counts that scatter more than a Poisson's will
   show extra pieces.
 - `Measurements(values)` gives each piece a normal mean and its own noise, so it also finds changes
-  in the noise. If readings are so coarse that they often repeat, a run of repeats looks like such a
-  change. `Measurements(values, MeasurementPrior { noise_weight: 1000.0 })` holds the noise steady.
+  in the noise. `MeasurementPrior { noise_weight: 1000.0 }` holds the noise steady instead.
 
 Both take their default priors from the data's range, so one wild value makes them slower to believe
 in small changes. To set a prior yourself, see `CountPrior` and `MeasurementPrior` in models/.
+
+### Coarse readings
+
+**If your readings often repeat, give the step that they were rounded to,** in their own units. For
+whole degrees, that's `Measurements(values, MeasurementPrior { resolution: 1.0 })`. Steady readings
+then come out as one piece, however seldom they flicker, and real changes in the level or the noise
+are still found. Readings needn't be multiples of the step, and none is moved to one.
+
+The default is 0, which means exact readings. A run of equal ones then looks like a piece with no
+noise, so a steady year that flickers on one day in ten gets about 20 pieces, and 5,000 such readings
+over 200.
+
+The resolution is handled by an approximation:
+
+- Each reading counts as an even spread of values within half a step of it, and its log likelihood
+  is averaged over those. That adds `resolution² / 12` to the variance of every piece, and to the
+  square of the prior's `noise`, given or not. So changes in noise far under a step aren't seen.
+- How much rounding scatters the readings depends on where the level is between two steps, so the
+  prior can't be sure of a noise that fine. `noise_weight` counts for at most `2 / share²`, where
+  `share` is the part of the prior's variance that the resolution added. That never limits the
+  default, and limits a weight of 1,000 if the noise is under about 1.3 steps.
+- A level and its band are for the mean of the readings. Fifty equal ones get a band about a sixth of
+  a step wide, though what they measure could be anywhere within half a step.
+
+### Your own model
 
 For another kind of piece, give your own type the three functions of `Model`:
 
@@ -180,7 +204,11 @@ running out of memory, and they assume that the model's functions return.
 - The two models' evidence and levels, against numerical integration and known means, and their
   default priors. That they accept an ordinary prior.
 - That a piece's evidence and level are those of its readings as you gave them, on drawn series with
-  readings of either sign up to 1e140.
+  readings of either sign up to 1e140, with a resolution and without.
+- That with a resolution, steady readings are one piece and real changes are found. The drawn series
+  have up to 5,000 readings, a level on a step or between two, noise from 0.02 to 1.5 steps, and any
+  of the prior's fields. Short ones are within 0.08 of their exact chances. Also that the units don't
+  matter, and that one series keeps the samples that it had before there was a resolution.
 - The curve's means and bands, and the `disagreement` of two runs.
 - That a refused request gets the right reason, and that the models refuse a bad prior, or
   measurements that are too far apart.

@@ -16,15 +16,17 @@ pub data MeasurementPrior {
   spread: F64? = none,
   // A typical standard deviation within a piece. The default comes from neighbors' differences.
   noise: F64? = none,
-  // How many values `noise` counts for. A large weight gives every piece the same noise.
+  // How many values `noise` counts for. A large weight gives every piece the same noise, as long as
+  // that's well over the resolution.
   noise_weight: F64 = 2.0,
-  // The step that the values were rounded to, in their own units, or 0 if they're exact.
+  // The step that the values were rounded to, in their own units, or 0 if they're exact. Each value
+  // then stands for any within half a step, which adds to the noise of every piece.
   resolution: F64 = 0.0,
 }
 
 // The tree holds each value as `(value - origin) / noise`. In those units the prior's mean is
 // `center`, which counts for `center_weight` values, and its precision has `shape` as both its
-// shape and its rate.
+// shape and its rate. `noise` and the tree's scatter both include what the resolution adds.
 pub type Measurements {
   tree: MomentTree,
   origin: F64,
@@ -65,7 +67,10 @@ pub fn Measurements.new(
   prior.check()
 
   center = prior.center else median(values)
-  noise = prior.noise else estimate_noise(values, center)
+
+  // `rounding` is the standard deviation of values that are spread evenly over a step.
+  rounding = prior.resolution / (12.0).sqrt()
+  noise = (prior.noise else estimate_noise(values, center)).hypot(rounding)
   var farthest = 1.0
   for value in values { farthest = max(farthest, ((value - center) / noise).abs()) }
 
@@ -79,10 +84,15 @@ pub fn Measurements.new(
 
   // With next to no noise, the weight rounds to 0, so its log has to come from the spread.
   log_spread = prior.spread.map(spread => spread.ln() - noise.ln()) else farthest.ln()
-  shape = prior.noise_weight / 2.0
+
+  // Rounding a quiet level gives equal values if it's on a step, and flickers if it's between two.
+  // A prior that was sure of the noise would take those for changes. So where rounding is all of
+  // the variance, the noise counts for at most 2 values, and that limit rises as its share falls.
+  rounding_variance = (rounding / noise).powi(2)
+  shape = min(prior.noise_weight / 2.0, 1.0 / rounding_variance.powi(2))
   origin = nearest_to_zero(values)
   Measurements {
-    tree: MomentTree(values.map(value => (value - origin) / noise)),
+    tree: MomentTree(values.map(value => (value - origin) / noise), rounding_variance),
     origin,
     noise,
     center: (center - origin) / noise,
@@ -146,6 +156,7 @@ fn MeasurementPrior.check(self) fails Problem {
   if @spread is some(spread) and not is_positive(spread) { fail :bad_setting("spread") }
   if @noise is some(noise) and not is_positive(noise) { fail :bad_setting("noise") }
   if not gamma.is_valid_shape(@noise_weight / 2.0) { fail :bad_setting("noise_weight") }
+  if not (@resolution >= 0.0 and @resolution.is_finite()) { fail :bad_setting("resolution") }
 }
 
 fn is_positive(number: F64) -> Bool { number > 0.0 and number.is_finite() }

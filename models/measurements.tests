@@ -64,6 +64,18 @@ test "the default prior doesn't depend on the units" {
   expect converted.log_evidence(1, 4).is_near(Measurements(readings).log_evidence(1, 4), 1e-6)
 }
 
+test "with a resolution, the answer still doesn't depend on the units" {
+  (scale, offset) = each((1e-200, 0.0), (1e200, 0.0), (-1.8, 32.0), (1.0, 1e6 + 0.3))
+  values = each<List<F64>>(readings, [20.0, 20.0, 21.0, 20.0, 20.0], List.filled(5, 20.0))
+  prior = MeasurementPrior { noise_weight: each(2.0, 1000.0), resolution: 1.0 }
+  converted = Measurements(values.map(value => value * scale + offset), MeasurementPrior {
+    ..prior,
+    resolution: scale.abs(),
+  })
+
+  expect converted.log_evidence(1, 4).is_near(Measurements(values, prior).log_evidence(1, 4), 1e-6)
+}
+
 // Returns the mean and standard deviation of a piece's level.
 fn level_of(model: Measurements, start: Int, end: Int) -> (F64, F64) {
   var rng = random.new(1)
@@ -109,17 +121,21 @@ fn far_readings(edit rng: Rng) -> List<F64> {
 }
 
 // The textbook's formulas, which work straight from a piece's readings in their own units.
-data PlainModel { center: F64, spread: F64, noise: F64, noise_weight: F64 }
+data PlainModel { center: F64, spread: F64, noise: F64, noise_weight: F64, resolution: F64 }
 
 // The level is the mean, plus the deviation times a draw from Student's t.
 data PlainAnswer { log_evidence: F64, mean: F64, deviation: F64, degrees: F64 }
 
 fn PlainModel.new(values: [F64], prior: MeasurementPrior) -> PlainModel {
   center = prior.center else median(values)
-  noise = prior.noise else estimate_noise(values, center)
+  resolution = prior.resolution
+  rounding_variance = resolution.powi(2) / 12.0
+  variance = (prior.noise else estimate_noise(values, center)).powi(2) + rounding_variance
+  noise = variance.sqrt()
+  noise_weight = min(prior.noise_weight, 2.0 * (variance / rounding_variance).powi(2))
   farthest = values.map(value => (value - center).abs()).max() else panic("there are values")
   spread = prior.spread else max(farthest, noise)
-  PlainModel { center, spread, noise, noise_weight: prior.noise_weight }
+  PlainModel { center, spread, noise, noise_weight, resolution }
 }
 
 fn PlainModel.answer(self, piece: [F64]) -> PlainAnswer {
@@ -128,7 +144,7 @@ fn PlainModel.answer(self, piece: [F64]) -> PlainAnswer {
   mean = math.sum(piece) / count
   degrees = @noise_weight + count
   squares = @noise_weight
-    + math.sum_of(piece, value => ((value - mean) / @noise).powi(2))
+    + math.sum_of(piece, value => @mean_square_distance(value, mean))
     + ((mean - @center) / @noise).powi(2) * count * center_weight / weight
 
   after = (degrees / 2.0).ln_gamma() - degrees / 2.0 * (squares / 2.0).ln()
@@ -139,6 +155,13 @@ fn PlainModel.answer(self, piece: [F64]) -> PlainAnswer {
     deviation: @noise * (squares / degrees / weight).sqrt(),
     degrees,
   }
+}
+
+// Averages over the values within half a step of a reading, in units of the noise. Simpson's rule
+// is exact for a square.
+fn PlainModel.mean_square_distance(self, reading: F64, from: F64) -> F64 {
+  (middle, half_step) = ((reading - from) / @noise, @resolution / 2.0 / @noise)
+  ((middle - half_step).powi(2) + 4.0 * middle.powi(2) + (middle + half_step).powi(2)) / 6.0
 }
 
 fn draw_t(degrees: F64, edit rng: Rng) -> F64 {
@@ -152,6 +175,8 @@ test "every piece's evidence and level come from its readings as they were given
     center: if rng.chance(0.5) { 0.0 } else { none },
     spread: if rng.chance(0.5) { 1e145 } else { none },
     noise: if rng.chance(0.5) { 1.0 } else { none },
+    noise_weight: [2.0, 1000.0][rng.below(2)],
+    resolution: [0.0, 0.0, 0.7, 30.0][rng.below(4)],
   }
 
   (model, plain) = (Measurements(values, prior), PlainModel(values, prior))
@@ -191,6 +216,7 @@ test "an ordinary prior is accepted, whichever fields it sets and however quiet 
     center: each<F64?>(none, 0.0),
     spread: each<F64?>(none, 0.001, 1000.0),
     noise: each<F64?>(none, 0.001, 1000.0),
+    resolution: each(0.0, 1e-300, 1.0, 1000.0),
   }
 
   model = Measurements(values.map(value => value * scale), prior)
@@ -202,6 +228,14 @@ test "an ordinary prior is accepted, whichever fields it sets and however quiet 
 
 test "any values are either refused or have finite evidence" (values: List<F64>) {
   model = Measurements(values) catch _ { return }
+  for end in 1..=values.size { expect model.log_evidence(end / 2, end).is_finite() }
+}
+
+test "any resolution is either refused or gives finite evidence" (
+  values: List<F64>,
+  resolution: F64,
+) {
+  model = Measurements(values, MeasurementPrior { resolution }) catch _ { return }
   for end in 1..=values.size { expect model.log_evidence(end / 2, end).is_finite() }
 }
 

@@ -19,13 +19,14 @@ fn Moments.merged(self, other: Moments) -> Moments {
 // The second half of `nodes` has one leaf for each value, and node i merges nodes 2i and 2i + 1.
 pub type MomentTree { nodes: List<Moments> }
 
-pub fn MomentTree.new(values: [F64]) -> MomentTree {
+// Each value stands for a spread of values around it, which has this variance.
+pub fn MomentTree.new(values: [F64], variance: F64 = 0.0) -> MomentTree {
   claim result.size() == values.size
   claim every at, value in values { identical(result.value_at(at), value) }
 
   var nodes = List.filled(values.size, no_values)
   for value in values {
-    nodes.push(Moments { count: 1.0, mean: value, scatter: 0.0 })
+    nodes.push(Moments { count: 1.0, mean: value, scatter: variance })
   }
 
   for i in reverse 1..values.size { nodes[i] = nodes[2 * i].merged(nodes[2 * i + 1]) }
