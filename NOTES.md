@@ -1,22 +1,15 @@
 # Notes
 
 ## Open questions
-- Should the default steps grow with the number of pieces? They depend only on the size, so with
-  10,000 pieces two runs' chances can differ by 0.3. Ten times the steps take four times as long.
-- Should `sample` run both starts, and refuse when they disagree? It runs one. On a long series with
-  two close rival answers, some of its samples can keep to the wrong one, and only a second run shows
-  it. Running both would take up to twice as long.
-- Should the default priors resist a wild value? They span the data's range, so one value of 1e37
-  hides a shift of twice the noise in 200 others. A narrower default would drag real bursts down.
-- Rule 5 is read as "some rolls of fair dice propose the reverse". No 64-bit seed gives those rolls
-  for most very long recuts. A stricter reading would mean giving those recuts up.
+None.
 
 ## What must always hold
 1. Every segmentation that I get covers my data exactly once.
 2. It keeps every boundary that I required.
 3. None of its pieces is shorter than my minimum length.
 4. A rejected proposal leaves the chain where it was.
-5. Every accepted move has a reverse move that the sampler could have proposed.
+5. Every accepted move has a reverse move that the sampler could have proposed, on some rolls of
+   fair dice.
 6. In a long run, each segmentation turns up as often as my data, model and prior say it should,
    however many ways there are to move to it or away from it.
 7. Input that can't give a sound answer is refused with a reason, and is never quietly altered. My

@@ -58,10 +58,11 @@ propose new boundaries for a whole stretch at once, so short promotions, seasons
 that are faster than the minimum length don't hold it in a poor compromise. Rough sums can slow the
 chain down, but don't change its long-run answer.
 
-**No fixed number of steps is enough for every series.** Run again with another seed and the other
-start, as the demo does, and look at the `disagreement`. About 0.05 is the noise in 1,000 samples. If
-it's much more, raise `steps_per_sample` and `burn_in`. Agreement isn't proof, since two runs can
-fall into the same trap. These can still trap a run, or slow it down:
+**No fixed number of steps is enough for every series.** `sample` runs one start, so comparing two
+runs is your job. Run again with another seed and the other start, as the demo does, and look at the
+`disagreement`. About 0.05 is the noise in 1,000 samples. If it's much more, raise `steps_per_sample`
+and `burn_in`. Agreement isn't proof, since two runs can fall into the same trap. These can still
+trap a run, or slow it down:
 
 - **A long series with two very different explanations,** such as measurements that could be one
   noisy piece or thousands of quiet ones. If their odds are close, a run may misjudge them, or keep
@@ -71,8 +72,9 @@ fall into the same trap. These can still trap a run, or slow it down:
   ends for each piece: the likeliest ones, down to 64 from about 30,000 values, and a spread of
   others. What they miss is left to moves of one or two boundaries, which are slower and which the
   minimum length can wedge. With hundreds of such changes, runs have differed by up to 0.1.
-- **A thousand pieces or more.** Each boundary gets few steps, so its chance is noisier. Runs have
-  differed by up to 0.2 with 1,000 pieces, and 0.4 with 10,000. Raise `steps_per_sample`.
+- **A thousand pieces or more.** The default steps don't grow with the number of pieces, so each
+  boundary gets few, and its chance is noisier. Runs have differed by up to 0.2 with 1,000 pieces,
+  and 0.4 with 10,000. Raise `steps_per_sample`.
 
 With the defaults, up to 10,000 measurements take 0.5 to 2.5 seconds, 100,000 take 5 to 15 seconds,
 and a million take one to three minutes. Counts take about half as long. Half or more of the time
@@ -87,7 +89,10 @@ bytes for each value, and the samples about 50 bytes for each of their pieces.
   in the noise. `MeasurementPrior { noise_weight: 1000.0 }` holds the noise steady instead.
 
 Both take their default priors from the data's range, so one wild value makes them slower to believe
-in small changes. To set a prior yourself, see `CountPrior` and `MeasurementPrior` in models/.
+in small changes. **A fill value such as 1e20 can hide a clear shift altogether.** Giving a `spread`,
+as in `MeasurementPrior { spread: 10.0 }`, brings it back. If most neighboring readings are equal,
+give a `noise` too, since the fill value then inflates that default as well. To set a prior yourself,
+see `CountPrior` and `MeasurementPrior` in models/.
 
 ### Coarse readings
 
@@ -178,6 +183,7 @@ running out of memory, and they assume that the model's functions return.
   rolls is one that fair dice could show, and `sample`'s dice show just what std's generator draws.
 - **That proof stops at the generator.** It runs the real step on loaded dice, and doesn't show that
   any seed gives those rolls. For most very long recuts none can, since a seed has only 64 bits.
+  So "could have proposed" means by some rolls of fair dice, and the chain keeps those recuts.
   `stet prove` calls the claims about loaded dice empty because they say nothing of the generator.
 
 **The answer**
@@ -209,6 +215,7 @@ running out of memory, and they assume that the model's functions return.
   have up to 5,000 readings, a level on a step or between two, noise from 0.02 to 1.5 steps, and any
   of the prior's fields. Short ones are within 0.08 of their exact chances. Also that the units don't
   matter, and that one series keeps the samples that it had before there was a resolution.
+- That giving a `spread`, and a `noise` for coarse readings, brings back a shift beside a fill value.
 - The curve's means and bands, and the `disagreement` of two runs.
 - That a refused request gets the right reason, and that the models refuse a bad prior, or
   measurements that are too far apart.

@@ -142,6 +142,24 @@ test "equal measurements have a band with no width, unless the prior gives a noi
   expect blurred.all(point => point.high - point.low > 0.5)
 }
 
+test "a prior brings back a shift that a fill value hides" {
+  (noise, hiding, showing) = each(
+    (1.0, MeasurementPrior {}, MeasurementPrior { spread: 10.0 }),
+    (
+      0.3,
+      MeasurementPrior { spread: 10.0, resolution: 1.0 },
+      MeasurementPrior { spread: 10.0, noise: 0.3, resolution: 1.0 },
+    ),
+  )
+  var rng = random.new(1)
+  var values = List.filled_by(60, at => (3.0 * F64(at / 30) + noise * rng.normal()).round())
+  values[10] = 1e20
+
+  options = Options { samples: 100, steps_per_sample: 50, burn_in: 2000 }
+  expect sample(Measurements(values, hiding), 5, options).change_chance_between(25, 36) < 0.1
+  expect sample(Measurements(values, showing), 5, options).change_chance_between(25, 36) > 0.9
+}
+
 // This fails a run that asks about a piece which no segmentation with these rules has.
 data Strict { min_length: Int, required: Int }
 
