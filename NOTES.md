@@ -1,20 +1,27 @@
 # Notes
 
 ## Open questions
-None.
+- May a model's evidence depend on where in a gap its piece starts or ends, as a trend that's
+  measured from the piece's start would? Rule 6 would follow the model, and rule 9 would not. For
+  now a change is shared evenly, with the evidence that it has just after the gap.
+- The new refusals are new cases of `Problem`, so an old program that matches every case, with no
+  `else`, needs more arms. Is that close enough to "works unchanged"?
 
 ## What must always hold
-1. Every segmentation that I get covers my data exactly once.
-2. It keeps every boundary that I required.
-3. None of its pieces is shorter than my minimum length.
+1. Every segmentation that I get covers every position exactly once, missing or not.
+2. It keeps every boundary that I required, exactly where I put it.
+3. Each of its pieces has at least my minimum length of observed values.
 4. A rejected proposal leaves the chain where it was.
 5. Every accepted move has a reverse move that the sampler could have proposed, on some rolls of
    fair dice.
-6. In a long run, each segmentation turns up as often as my data, model and prior say it should,
-   however many ways there are to move to it or away from it.
+6. In a long run, each segmentation turns up as often as my data, exposure, model and prior say it
+   should, however many ways there are to move to it or away from it.
 7. Input that can't give a sound answer is refused with a reason, and is never quietly altered. My
-   readings are used as I gave them, whichever piece they're in and however far from the rest.
+   readings and exposures are used as I gave them, whichever piece they're in and however far from
+   the rest.
 8. When I give the resolution, rounding alone doesn't make a steady series look as if it changed.
+9. A missing position is never evidence: whatever is stored there, my answer is the same.
+10. No chance depends on the exposure's units.
 
 ## Other rules
 - SPEC.md's "odds of each piece count" are probabilities.
@@ -28,7 +35,12 @@ None.
 - Evidence that isn't finite can fail a run before its first step, for a piece that no sample would
   have had.
 - Counts may add up to at most 10^12, since beyond that rounding would distort the odds.
-- Missing values aren't supported: a NaN or an infinity is refused with its position.
+- Missing positions may be marked in any order, and repeats add nothing. Both the count and the
+  exposure at a marked position are ignored.
+- An empty list of exposures is too few, and isn't the same as giving none.
+- If several pieces are too short, the refusal names one of them, and not always the first.
+- A built-in model gives a log evidence of 0 for a piece with nothing observed. `sample` never asks
+  about one.
 - Measurements that are all equal, or a single one, are taken to have no noise, so their band has no
   width unless the prior gives a `noise` or a `resolution`.
 - Measurements over about 1e150 times their noise from the center are refused as too far apart. That
