@@ -11,6 +11,7 @@ import random
 import ./curve
 import ./models/counts
 import ./models/gamma
+import ./models/gaps { count_observed }
 import ./models/measurements
 import ./models/model { has_bad_evidence, has_bad_level }
 import ./plain
@@ -18,7 +19,8 @@ import ./posterior
 import ./problem
 import ./sampler/chain
 import ./sampler/guide { Guide }
-import ./sampler/layout { Layout, leave_room }
+import ./sampler/layout { Layout }
+import ./sampler/places { ClosedUp, Places, can_be_cut }
 import ./sampler/prior { PriorWeights }
 import ./segmentation
 
@@ -49,8 +51,8 @@ pub data Options {
   prior: ChangePrior = :expected_changes(1.0),
   // How many segmentations to return.
   samples: Int = 1000,
-  // The steps that the chain takes for each one. The default is a thirtieth of the series' size,
-  // and at least 1,000.
+  // The steps that the chain takes for each one. The default is a thirtieth of the observed
+  // values, and at least 1,000.
   steps_per_sample: Int? = none,
   // The steps that it takes first, to forget where it started. The default is 200 times the default
   // for `steps_per_sample`.
@@ -61,15 +63,18 @@ pub data Options {
 }
 
 // Runs the chain on a series, and returns segmentations whose pieces have at least `min_length`
-// values each.
+// observed values each.
 pub fn sample<M: Model>(series: M, min_length: Int, options: Options = Options {}) -> Posterior
     fails Problem {
   claim if succeeds {
     result.samples.size == options.samples and result.size == series.size()
   }
 
+  spec missing = series.marked_missing()
   claim if succeeds {
-    every drawn in result.samples { drawn.obeys(result.size, min_length, options.required) }
+    every drawn in result.samples {
+      drawn.obeys(result.size, missing, min_length, options.required)
+    }
   }
 
   // A required boundary is certain, and there's never a change where a piece would be too short.
@@ -80,8 +85,17 @@ pub fn sample<M: Model>(series: M, min_length: Int, options: Options = Options {
     }
   }
 
+  claim if succeeds {
+    every at, chance in result.change_chances() {
+      chance == 0.0
+        or min_length
+          <= count_observed(missing, at)
+          <= count_observed(missing, result.size) - min_length
+    }
+  }
+
   // A valid request fails only if the model gives a number that isn't finite, and any other fails.
-  claim if options.are_valid(series.size(), min_length) {
+  claim if options.are_valid(series.size(), missing, min_length) {
     if fails reason {
       has_bad_evidence(series, reason) or has_bad_level(series, reason)
     }
@@ -92,28 +106,36 @@ pub fn sample<M: Model>(series: M, min_length: Int, options: Options = Options {
   // Every option is used as it was given.
   claim same as plain.sample
 
-  var state = Layout(series.size(), min_length, options.required)
-  weights = PriorWeights(options.prior, state)
+  places = Places(series.size(), series.marked_missing(), min_length, options.required)
+  observed = ClosedUp(series, places)
+  var state = copy places.fewest
+  weights = PriorWeights(options.prior, state, places.open_missing())
   Schedule { burn_in, steps_per_sample } = options.schedule(state.size)
-  guide = Guide(series, state, weights)
+  guide = Guide(observed, state, weights) catch e { fail places.renumber(e) }
   var rng = random.new(options.seed), samples = List<Segmentation>()
-  spec first = state
   if options.start is :many_pieces { state.cut_every(starting_piece_length) }
-  advance(edit state, burn_in, series, weights, guide, edit rng)
-  for i in 0..options.samples {
-    invariant state.has_rules_of(first) and samples.size == i
-    invariant every drawn in samples { drawn.obeys(first.size, min_length, options.required) }
-
-    advance(edit state, steps_per_sample, series, weights, guide, edit rng)
-    samples.push(segmentation.draw(state, series, edit rng))
+  advance(edit state, burn_in, observed, weights, guide, edit rng) catch e {
+    fail places.renumber(e)
   }
 
-  posterior.from_samples(state.size, samples)
+  for i in 0..options.samples {
+    invariant state.has_rules_of(places.fewest) and samples.size == i
+    invariant every drawn in samples {
+      drawn.obeys(places.size, missing, min_length, options.required)
+    }
+
+    advance(edit state, steps_per_sample, observed, weights, guide, edit rng) catch e {
+      fail places.renumber(e)
+    }
+
+    samples.push(segmentation.draw(places.pick(state, edit rng), series, edit rng))
+  }
+
+  posterior.from_samples(places.size, samples)
 }
 
-spec fn Options.are_valid(self, size: Int, min_length: Int) -> Bool {
-  min_length >= 1
-    and leave_room(@required, size, min_length)
+spec fn Options.are_valid(self, size: Int, missing: [Int], min_length: Int) -> Bool {
+  can_be_cut(size, missing, min_length, @required)
     and @samples >= 1
     and (@steps_per_sample is none or (@steps_per_sample is some(steps) and steps >= 1))
     and (@burn_in is none or (@burn_in is some(steps) and steps >= 0))

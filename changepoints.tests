@@ -240,3 +240,25 @@ test "a gamma draw panics unless its shape and rate are positive" {
     draw_gamma(shape, rate, edit rng)
   }) fails tasks.StopReport { .. }
 }
+
+// Its evidence isn't finite for one piece, and it has two gaps.
+data Flawed { start: Int, end: Int }
+
+Flawed is Model {
+  fn size(self) -> Size { 9 }
+  fn marked_missing(self) -> List<Int> { [0, 4, 5] }
+
+  fn log_evidence(self, start: Int, end: Int) -> F64 {
+    if (start, end) == (@start, @end) { F64.nan() } else { 0.0 }
+  }
+
+  fn draw_level(self, _start: Int, _end: Int, edit _rng: random.Rng) -> F64 { 0.0 }
+}
+
+test "bad evidence is reported in the caller's numbering" {
+  expect sample(Flawed { start: 6, end: 8 }, 1, brief) fails :bad_evidence(6, 8)
+  expect sample(Flawed { start: 0, end: 5 }, 1, Options {
+    ..brief,
+    required: [5],
+  }) fails :bad_evidence(0, 5)
+}

@@ -6,7 +6,10 @@ import ./sampler/layout { Layout }
 fn posterior_with(boundaries: [List<Int>]) -> Posterior {
   var rng = random.new(0)
   model = Counts([1, 2, 3, 4, 5, 6])
-  from_samples(6, boundaries.map(cuts => segmentation.draw(Layout(6, 1, cuts), model, edit rng)))
+  from_samples(
+    6,
+    boundaries.map(cuts => segmentation.draw(Layout(6, 1, cuts).edges, model, edit rng)),
+  )
 }
 
 test "piece counts are listed in order, with their shares of the samples" {

@@ -13,6 +13,7 @@ pub type Problem =
   | bad_setting(Text)       // The name of an option or of a prior's field.
   | bad_evidence(Int, Int)  // The piece's start and end.
   | bad_level(Int, Int)     // The piece's start and end.
+  | missing_outside_data(Int)
 
 pub Problem is Shown {
   fn text(self) -> Text {
@@ -28,6 +29,7 @@ pub Problem is Shown {
       :bad_setting(name) => "{name} is out of range"
       :bad_evidence(start, end) => "the model's log evidence from {start} to {end} isn't finite"
       :bad_level(start, end) => "the model's level from {start} to {end} isn't finite"
+      :missing_outside_data(at) => "the missing position {at} is outside the data"
     }
   }
 }

@@ -1,9 +1,10 @@
 // One sample from the chain.
 
 import random { Rng }
+import ./models/gaps { count_observed }
 import ./models/model { Model, has_bad_level }
 import ./problem { Problem }
-import ./sampler/layout { Layout }
+import ./sampler/layout { are_spaced }
 
 // The values from `start` up to but not including `end`, and a level that was drawn for them.
 pub data Piece { start: Int, end: Int, level: F64 }
@@ -16,7 +17,7 @@ pub type Segmentation { pub readonly pieces: List<Piece> }
     every j in 0..i { @pieces[j].end <= @pieces[i].start }
   }
 
-// The number of values that it covers.
+// The number of positions that it covers.
 pub fn Segmentation.size(self) -> Int { @pieces[@pieces.size - 1].end }
 
 // Returns where each piece but the first starts, in order.
@@ -45,27 +46,37 @@ pub spec fn Segmentation.level_at(self, at: Int) -> F64 {
   @pieces[@pieces.find_where(piece => at < piece.end) else 0].level
 }
 
-pub spec fn Segmentation.obeys(self, size: Int, min_length: Int, required: [Int]) -> Bool {
+pub spec fn Segmentation.obeys(
+  self,
+  size: Int,
+  missing: [Int],
+  min_length: Int,
+  required: [Int],
+) -> Bool {
   @pieces[@pieces.size - 1].end == size
     and (every piece in @pieces { piece.end - piece.start >= min_length })
+    and (every piece in @pieces {
+      count_observed(missing, piece.end) - count_observed(missing, piece.start) >= min_length
+    })
     and every at in required {
       at == size or any piece in @pieces { piece.start == at }
     }
 }
 
-// Returns the layout's pieces, each with a newly drawn level.
-pub fn draw<M: Model>(layout: Layout, model: M, edit rng: Rng) -> Segmentation fails Problem {
+// Returns the pieces between these positions, each with a newly drawn level.
+pub fn draw<M: Model>(edges: [Int], model: M, edit rng: Rng) -> Segmentation fails Problem {
+  proved require edges.size >= 2 and edges[0] == 0 and are_spaced(edges, 1)
   claim if succeeds {
-    has_edges(result.pieces, layout.edges) and result.pieces.size == layout.edges.size - 1
+    has_edges(result.pieces, edges) and result.pieces.size == edges.size - 1
   }
 
   claim if fails reason { has_bad_level(model, reason) }
 
   var pieces = List<Piece>()
-  for i in 0..layout.piece_count() {
-    invariant pieces.size == i and has_edges(pieces, layout.edges)
+  for i in 0..edges.size - 1 {
+    invariant pieces.size == i and has_edges(pieces, edges)
 
-    (start, end) = (layout.edges[i], layout.edges[i + 1])
+    (start, end) = (edges[i], edges[i + 1])
     level = model.draw_level(start, end, edit rng)
     if not level.is_finite() { fail :bad_level(start, end) }
     pieces.push(Piece { start, end, level })

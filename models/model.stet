@@ -2,10 +2,15 @@ import random { Rng }
 import ../problem { Problem }
 
 // A series, together with a model for any one piece of it. Pieces are independent of each other. A
-// piece holds the values from `start` up to but not including `end`, and is never empty.
+// piece holds the values from `start` up to but not including `end`, and has an observed one.
 pub trait Model {
-  // The number of values in the series.
+  // The number of positions in the series, missing or not.
   size(self) -> Size
+
+  // The positions that have no value, in any order. The two functions below have to skip them, and
+  // a piece's evidence mustn't depend on how many of them it has at either end.
+  // The name is unusual so that it doesn't clash with a method that a model already has.
+  marked_missing(self) -> List<Int> { [] }
 
   // The log of the probability of the piece's values, averaged over the prior for its parameters.
   // It has to be finite. A term that each value adds whichever piece it's in can be left out.

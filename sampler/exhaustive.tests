@@ -47,7 +47,12 @@ pub fn EveryRoll.advance(edit self) -> Bool {
 }
 
 // Returns the edges of every segmentation that obeys the rules, by trying each set of boundaries.
-pub fn every_segmentation(size: Int, min_length: Int, required: [Int]) -> List<List<Int>> {
+pub fn every_segmentation(
+  size: Int,
+  min_length: Int,
+  required: [Int],
+  missing: [Int] = [],
+) -> List<List<Int>> {
   var found = List<List<Int>>()
   for bits in 0..1 << (size - 1) {
     var edges: List<Int> = [0]
@@ -56,15 +61,23 @@ pub fn every_segmentation(size: Int, min_length: Int, required: [Int]) -> List<L
     }
 
     edges.push(size)
-    if obeys(edges, size, min_length, required) { found.push(edges) }
+    if obeys(edges, size, min_length, required, missing) { found.push(edges) }
   }
 
   found
 }
 
-pub fn obeys(edges: [Int], size: Int, min_length: Int, required: [Int]) -> Bool {
+pub fn obeys(
+  edges: [Int],
+  size: Int,
+  min_length: Int,
+  required: [Int],
+  missing: [Int] = [],
+) -> Bool {
   for i in 1..edges.size {
-    if edges[i] - edges[i - 1] < min_length { return false }
+    var observed = 0
+    for at in edges[i - 1]..edges[i] { observed += Int(not missing.has(at)) }
+    if observed < min_length { return false }
   }
 
   edges.first() == 0 and edges.last() == size and required.all(at => edges.has(at))
@@ -88,7 +101,7 @@ pub fn exact_posterior<M: Model>(
   prior: ChangePrior,
 ) -> Map<List<Int>, F64> {
   var chances = Map<List<Int>, F64>(), total = 0.0
-  for edges in every_segmentation(model.size(), min_length, required) {
+  for edges in every_segmentation(model.size(), min_length, required, model.marked_missing()) {
     weight = log_weight(edges, model, min_length, required, prior).exp()
     chances[edges] = weight
     total += weight
@@ -105,9 +118,9 @@ pub fn log_weight<M: Model>(
   required: [Int],
   prior: ChangePrior,
 ) -> F64 {
-  size = model.size()
+  (size, missing) = (model.size(), model.marked_missing())
   open_positions = List.filled_by(size, at => at).count(at => {
-    obeys(([0, at, size].list() + required).sorted(), size, min_length, required)
+    obeys(([0, at, size].list() + required).sorted(), size, min_length, required, missing)
   })
 
   changes = edges.size - required.size - 2
