@@ -4,7 +4,7 @@ import ../problem { Problem }
 
 // `totals[at]` is how many positions before `at` are observed. It's empty if they all are, so that
 // a full series pays nothing for it.
-pub type Gaps { pub readonly size: Size, totals: List<Int> }
+pub type Gaps { pub readonly size: Size, pub readonly missing: List<Int>, totals: List<Int> }
   claim @totals.is_empty() or @totals.size == @size + 1
 
 // The missing positions may be in any order, and may repeat.
@@ -13,18 +13,19 @@ pub fn Gaps.new(size: Size, missing: [Int]) -> Gaps fails Problem {
   claim if fails reason { reason is :no_data | :missing_outside_data(_) }
   claim if succeeds {
     result.size == size
+      and result.missing == missing
       and every at in 0..=size { result.observed_before(at) == count_observed(missing, at) }
   }
 
   if size == 0 { fail :no_data }
-  if missing.is_empty() { return Gaps { size, totals: [] } }
+  if missing.is_empty() { return Gaps { size, missing, totals: [] } }
   if missing.first_where(at => not 0 <= at < size) is some(at) { fail :missing_outside_data(at) }
 
   var is_observed = List.filled(size, true), totals: List<Int> = [0]
   for at in missing { is_observed[at] = false }
   for at in 0..size { totals.push(totals[at] + Int(is_observed[at])) }
   if totals[size] == 0 { fail :no_data }
-  Gaps { size, totals }
+  Gaps { size, missing, totals }
 }
 
 pub fn Gaps.observed_before(self, at: Int) -> Int {
@@ -36,6 +37,16 @@ pub fn Gaps.observed_between(self, start: Int, end: Int) -> Int {
 }
 
 pub fn Gaps.is_missing(self, at: Int) -> Bool { @observed_between(at, at + 1) == 0 }
+
+// Returns the values with the missing ones taken out.
+pub fn Gaps.take_out(self, values: [F64]) -> List<F64> {
+  var observed = List<F64>()
+  for at, value in values {
+    if not @is_missing(at) { observed.push(value) }
+  }
+
+  observed
+}
 
 // Whether the missing positions are all in the series, and leave something observed.
 pub spec fn leave_data(missing: [Int], size: Int) -> Bool {

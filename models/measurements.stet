@@ -3,11 +3,12 @@
 import random { Rng }
 import ../problem { Problem }
 import ./gamma
+import ./gaps { Gaps, leave_data }
 import ./model { Model }
 import ./moments { MomentTree }
 
 // A normal-inverse-gamma distribution for each piece's mean and variance. The defaults come from
-// the data, so the answer doesn't depend on its units.
+// the observed values, so the answer doesn't depend on their units.
 pub data MeasurementPrior {
   // A typical mean. The default is the median of the data.
   center: F64? = none,
@@ -24,10 +25,11 @@ pub data MeasurementPrior {
   resolution: F64 = 0.0,
 }
 
-// The tree holds each value as `(value - origin) / noise`. In those units the prior's mean is
-// `center`, which counts for `center_weight` values, and its precision has `shape` as both its
+// The tree holds each observed value as `(value - origin) / noise`. In those units the prior's mean
+// is `center`, which counts for `center_weight` values, and its precision has `shape` as both its
 // shape and its rate. `noise` and the tree's scatter both include what the resolution adds.
 pub type Measurements {
+  gaps: Gaps,
   tree: MomentTree,
   origin: F64,
   noise: F64,
@@ -40,30 +42,65 @@ pub type Measurements {
 // The precision has a gamma distribution, and the mean's precision is `weight` times that.
 data Belief { mean: F64, weight: F64, shape: F64, rate: F64 }
 
+// Whatever is stored at a missing position is ignored.
 pub fn Measurements.new(
   values: [F64],
   prior: MeasurementPrior = MeasurementPrior {},
+  missing: [Int] = [],
 ) -> Measurements fails Problem {
-  claim if succeeds { result.size() == values.size >= 1 }
+  claim if succeeds {
+    result.size() == values.size >= 1 and result.marked_missing() == missing
+  }
 
-  // It holds every reading in its place, with nothing changed but the units.
+  // It holds every observed reading in its place, with nothing changed but the units.
+  claim if succeeds {
+    every at, value in values {
+      missing.has(at) or identical(result.value_at(at), (value - result.origin) / result.noise)
+    }
+  }
+
+  // Subtracting the origin makes no reading larger, so it can't round one away.
+  claim if succeeds {
+    every at, value in values {
+      missing.has(at) or min(value, 0.0) <= result.origin <= max(value, 0.0)
+    }
+  }
+
+  // A reading that isn't marked is never skipped or filled in.
+  spec has_bad_reading = any at, value in values { not missing.has(at) and not value.is_finite() }
+  claim if has_bad_reading and leave_data(missing, values.size) { fails :not_finite(_) }
+  claim if fails :not_finite(at) {
+    0 <= at < values.size and not missing.has(at) and not values[at].is_finite()
+  }
+
+  gaps = Gaps(values.size, missing)
+  for at, value in values {
+    if not (value.is_finite() or gaps.is_missing(at)) { fail :not_finite(at) }
+  }
+
+  from_observed(gaps.take_out(values), prior, gaps)
+}
+
+spec fn Measurements.value_at(self, at: Int) -> F64 { @tree.value_at(@gaps.observed_before(at)) }
+
+fn from_observed(values: [F64], prior: MeasurementPrior, take gaps: Gaps) -> Measurements
+    fails Problem {
+  proved require values.size >= 1 and values.all(value => value.is_finite())
+  claim never fails :not_finite(_)
+  claim if succeeds {
+    identical(result.gaps, gaps) and result.tree.size() == values.size
+  }
+
   claim if succeeds {
     every at, value in values {
       identical(result.tree.value_at(at), (value - result.origin) / result.noise)
     }
   }
 
-  // Subtracting the origin makes no reading larger, so it can't round one away.
   claim if succeeds {
     every value in values { min(value, 0.0) <= result.origin <= max(value, 0.0) }
   }
 
-  // A missing value is never skipped or filled in.
-  claim if values.any(value => not value.is_finite()) { fails :not_finite(_) }
-  claim if fails :not_finite(at) { 0 <= at < values.size and not values[at].is_finite() }
-
-  if values.is_empty() { fail :no_data }
-  if values.find_where(value => not value.is_finite()) is some(at) { fail :not_finite(at) }
   prior.check()
 
   center = prior.center else median(values)
@@ -92,6 +129,7 @@ pub fn Measurements.new(
   shape = min(prior.noise_weight / 2.0, 1.0 / rounding_variance.powi(2))
   origin = nearest_to_zero(values)
   Measurements {
+    gaps,
     tree: MomentTree(values.map(value => (value - origin) / noise), rounding_variance),
     origin,
     noise,
@@ -122,10 +160,12 @@ fn nearest_to_zero(values: [F64]) -> F64 {
 }
 
 pub Measurements is Model {
-  fn size(self) -> Size { @tree.size() }
+  fn size(self) -> Size { @gaps.size }
+  fn marked_missing(self) -> List<Int> { @gaps.missing }
 
   // This leaves out `-ln(noise * sqrt(2 pi))` for each value.
   fn log_evidence(self, start: Int, end: Int) -> F64 {
+    if @gaps.observed_between(start, end) == 0 { return 0.0 }
     @posterior(start, end).log_integral() - @prior_log_integral
   }
 
@@ -137,7 +177,7 @@ pub Measurements is Model {
 }
 
 fn Measurements.posterior(self, start: Int, end: Int) -> Belief {
-  piece = @tree.between(start, end)
+  piece = @tree.between(@gaps.observed_before(start), @gaps.observed_before(end))
   weight = @center_weight + piece.count
   center_share = @center_weight / weight
   surprise = (piece.mean - @center).powi(2) * piece.count * center_share

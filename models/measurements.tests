@@ -259,3 +259,42 @@ test "bad measurements and priors are refused" {
     "noise_weight"
   )
 }
+
+type Readings = List<(i8, F64?)> where 1 <= it.size <= 12
+
+// Each reading may have a gap after it, which stores anything at all.
+test "missing readings count for as much as if they were taken out" (drawn: Readings) {
+  var values = List<F64>(), missing = List<Int>(), positions = List<Int>()
+  for (reading, stored) in drawn {
+    positions.push(values.size)
+    values.push(F64(reading))
+    if stored is some(anything) {
+      missing.push(values.size)
+      values.push(anything)
+    }
+  }
+
+  prior = MeasurementPrior { resolution: each(0.0, 1.0) }
+  model = Measurements(values, prior, missing)
+  taken_out = Measurements(positions.map(at => values[at]), prior)
+  expect model.size() == values.size and model.marked_missing() == missing
+  for start in 0..values.size {
+    for end in start + 1..=values.size {
+      (first, last) = (positions.count(at => at < start), positions.count(at => at < end))
+      if first == last {
+        expect model.log_evidence(start, end) == 0.0
+      } else {
+        expect model.log_evidence(start, end) == taken_out.log_evidence(first, last)
+        expect level_of(model, start, end) == level_of(taken_out, first, last)
+      }
+    }
+  }
+}
+
+test "only a marked reading is ignored" {
+  values = [1.0, F64.nan(), 2.0, F64.nan()]
+  expect Measurements(values, missing: [1]) fails :not_finite(3)
+  expect Measurements(values, missing: [3, 1]) succeeds
+  expect Measurements(values, missing: [1, 3, 4]) fails :missing_outside_data(4)
+  expect Measurements(values, missing: [0, 1, 2, 3]) fails :no_data
+}

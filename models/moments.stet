@@ -38,7 +38,7 @@ pub fn MomentTree.size(self) -> Size { @nodes.size / 2 }
 pub spec fn MomentTree.value_at(self, at: Int) -> F64 { @nodes[@size() + at].mean }
 
 pub fn MomentTree.between(self, start: Int, end: Int) -> Moments {
-  require 0 <= start < end <= @size()
+  require 0 <= start <= end <= @size()
 
   var total = no_values, low = start + @size(), high = end + @size()
   while low < high {
