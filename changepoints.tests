@@ -37,6 +37,24 @@ test "any rules are either impossible or obeyed" (
   expect required.all(at => at == 0 or at == 12 or found.change_chances()[at] == 1.0)
 }
 
+type Position = Int where 0 <= it < 12
+type Marks = List<Position> where it.size <= 8
+
+test "with any gaps, any rules are either impossible or obeyed" (
+  missing: Marks,
+  required: FewPositions,
+  seed: Int,
+) {
+  (min_length, start) = (each(1, 2), each(Start.all))
+  options = Options { ..brief, required, seed, start }
+  found = sample(Counts(visits, missing: missing), min_length, options) catch _ {
+    expect exhaustive.every_segmentation(12, min_length, required, missing).is_empty()
+    return
+  }
+
+  expect found.samples.all(drawn => obeys(edges_of(drawn), 12, min_length, required, missing))
+}
+
 // Returns a series with noise of 1, whose level is 3 wherever `is_high` says so and otherwise 0.
 fn noisy(size: Size, is_high: fn(Int) -> Bool) -> Measurements {
   var rng = random.new(7)

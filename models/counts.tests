@@ -54,3 +54,19 @@ test "bad counts and priors are refused" {
   expect Counts([1], CountPrior { mean: bad }) fails :bad_setting("mean")
   expect Counts([1], CountPrior { shape: bad }) fails :bad_setting("shape")
 }
+
+test "missing counts count for as much as if they were taken out" (stored: Int) {
+  model = Counts([stored, 9, 3, stored, stored, 5], missing: [4, 0, 3])
+  taken_out = Counts([9, 3, 5])
+  expect model.log_evidence(0, 6) == taken_out.log_evidence(0, 3)
+  expect model.log_evidence(2, 4) == taken_out.log_evidence(1, 2)
+  expect mean_level(model, 4, 6) == mean_level(taken_out, 2, 3)
+  expect model.log_evidence(3, 5) == 0.0
+}
+
+test "only a marked count is ignored" {
+  expect Counts([-1, 4, -5], missing: [0]) fails :negative_count(2)
+  expect Counts([3, 4, 5], missing: [3]) fails :missing_outside_data(3)
+  expect Counts([3, 4, 5], missing: [-1]) fails :missing_outside_data(-1)
+  expect Counts([3, 4, 5], missing: [0, 1, 2]) fails :no_data
+}
