@@ -14,6 +14,10 @@ pub type Problem =
   | bad_evidence(Int, Int)  // The piece's start and end.
   | bad_level(Int, Int)     // The piece's start and end.
   | missing_outside_data(Int)
+  | bad_exposure(Int)            // Its position.
+  | count_without_exposure(Int)  // Its position.
+  | wrong_number_of_exposures
+  | exposures_too_extreme
 
 pub Problem is Shown {
   fn text(self) -> Text {
@@ -30,6 +34,10 @@ pub Problem is Shown {
       :bad_evidence(start, end) => "the model's log evidence from {start} to {end} isn't finite"
       :bad_level(start, end) => "the model's level from {start} to {end} isn't finite"
       :missing_outside_data(at) => "the missing position {at} is outside the data"
+      :bad_exposure(at) => "exposure {at} is negative, or isn't a finite number"
+      :count_without_exposure(at) => "count {at} is above 0, but its exposure is 0"
+      :wrong_number_of_exposures => "there has to be one exposure for each count"
+      :exposures_too_extreme => "the exposures are too large, small or far apart for a sound answer"
     }
   }
 }

@@ -6,6 +6,9 @@ import random { Rng }
 // to an F64 would shift the odds between segmentations by more than about 1%.
 pub const max_shape = 1_000_000_000_000
 
+// For the same reason, this is about the most that a log integral may be.
+pub const max_log_integral = 5e13
+
 pub fn is_valid_shape(shape: F64) -> Bool { 0.0 < shape <= F64(max_shape) }
 
 // Returns the log of the integral of `x^(shape - 1) * e^(-rate * x)` over all positive x.
