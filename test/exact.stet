@@ -24,16 +24,20 @@ pub fn exact_chances<M: Model>(
   prior: ChangePrior,
 ) -> Chances {
   size = series.size()
-  most = size / min_length
+  missing = Set.of(series.marked_missing())
+  var observed: List<Int> = [0]  // How many values are observed before each position.
+  for at in 0..size { observed.push(observed[at] + Int(not missing.has(at))) }
+  most = observed[size] / min_length
   impossible = -F64.infinity()
   evidence = List.filled_by(size + 1, start => List.filled_by(size + 1, end => {
-    is_piece = end - start >= min_length and not required.any(at => start < at < end)
+    is_piece =
+      observed[end] - observed[start] >= min_length and not required.any(at => start < at < end)
     if is_piece { series.log_evidence(start, end) } else { impossible }
   }))
 
   open_positions = List.filled_by(size, at => at).count(at => {
-    min_length <= at <= size - min_length
-      and required.all(other => (at - other).abs() >= min_length)
+    min_length <= observed[at] <= observed[size] - min_length
+      and required.all(other => (observed[at] - observed[other]).abs() >= min_length)
   })
 
   // `before[k][at]` sums the ways to cut the values before `at` into k pieces. `after[k][at]` sums

@@ -6,7 +6,7 @@ import random { Rng }
 import ./exact { exact_chances }
 
 // The standard error of a chance from 1,000 independent samples is at most 0.016.
-const tolerance = 0.08
+pub const tolerance = 0.08
 
 pub data Trial { values: List<F64>, min_length: Int, options: Options }
 
@@ -43,7 +43,7 @@ pub fn all_pass(series_count: Int, draw_trial: fn(edit Rng) -> Trial) -> Bool {
   wrong == 0
 }
 
-fn count_nearest(value: F64) -> Int { value.round().to_int() else panic("values are small") }
+pub fn count_nearest(value: F64) -> Int { value.round().to_int() else panic("values are small") }
 
 fn largest_error<M: Model>(series: M, trial: Trial) -> F64 {
   Trial { min_length, options, .. } = trial
