@@ -20,7 +20,7 @@ import ./problem
 import ./sampler/chain
 import ./sampler/guide { Guide }
 import ./sampler/layout { Layout }
-import ./sampler/places { ClosedUp, Places, can_be_cut }
+import ./sampler/places { ClosedUp, Places, can_be_cut, picks_obey }
 import ./sampler/prior { PriorWeights }
 import ./segmentation
 
@@ -121,17 +121,28 @@ pub fn sample<M: Model>(series: M, min_length: Int, options: Options = Options {
   for i in 0..options.samples {
     invariant state.has_rules_of(places.fewest) and samples.size == i
     invariant every drawn in samples {
-      drawn.obeys(places.size, missing, min_length, options.required)
+      drawn.obeys(places.gaps.size, missing, min_length, options.required)
     }
 
     advance(edit state, steps_per_sample, observed, weights, guide, edit rng) catch e {
       fail places.renumber(e)
     }
 
-    samples.push(segmentation.draw(places.pick(state, edit rng), series, edit rng))
+    positions = places.pick(state, edit rng)
+    proof picks_obey(places, state, positions, missing, options.required)
+    samples.push(segmentation.draw(positions, series, edit rng))
   }
 
-  posterior.from_samples(places.size, samples)
+  prove every drawn in samples {
+    every piece in drawn.pieces {
+      piece.start == 0
+        or min_length
+          <= count_observed(missing, piece.start)
+          <= count_observed(missing, places.gaps.size) - min_length
+    }
+  }
+
+  posterior.from_samples(places.gaps.size, samples)
 }
 
 spec fn Options.are_valid(self, size: Int, missing: [Int], min_length: Int) -> Bool {

@@ -38,5 +38,5 @@ pub fn sample<M: Model>(series: M, min_length: Int, options: Options) -> Posteri
     samples.push(segmentation.draw(places.pick(layout, edit rng), series, edit rng))
   }
 
-  posterior.from_samples(places.size, samples)
+  posterior.from_samples(places.gaps.size, samples)
 }

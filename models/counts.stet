@@ -76,7 +76,12 @@ pub fn Counts.new(
 
   if exposure is some(given) and given.size != counts.size { fail :wrong_number_of_exposures }
   gaps = Gaps(counts.size, missing + (exposure.map(given => unexposed(counts, given)) else []))
+  prove every at in 0..counts.size {
+    gaps.is_missing(at) == is_missing(at, counts, missing, exposure)
+  }
+
   observed = List.filled_by(counts.size, at => if gaps.is_missing(at) { 0 } else { counts[at] })
+  prove observed == seen
   largest = observed.max() else fail :no_data
   var totals: List<Int> = [0]
   for at, count in observed {

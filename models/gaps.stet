@@ -5,16 +5,22 @@ import ../problem { Problem }
 // `totals[at]` is how many positions before `at` are observed. It's empty if they all are, so that
 // a full series pays nothing for it.
 pub type Gaps { pub readonly size: Size, pub readonly missing: List<Int>, totals: List<Int> }
-  claim @totals.is_empty() or @totals.size == @size + 1
+  claim @totals.size == if @missing.is_empty() { 0 } else { @size + 1 }
+  claim @totals.is_empty() or @totals[0] == 0
+  claim every i in 0..@totals.size {
+    every j in 0..i { 0 <= @totals[i] - @totals[j] <= i - j }
+  }
 
 // The missing positions may be in any order, and may repeat.
 pub fn Gaps.new(size: Size, missing: [Int]) -> Gaps fails Problem {
   claim succeeds == leave_data(missing, size)
   claim if fails reason { reason is :no_data | :missing_outside_data(_) }
   claim if succeeds {
-    result.size == size
-      and result.missing == missing
-      and every at in 0..=size { result.observed_before(at) == count_observed(missing, at) }
+    result.size == size and result.missing == missing and result.match_marks(missing)
+  }
+
+  claim if succeeds {
+    every at in 0..size { result.is_missing(at) == missing.has(at) }
   }
 
   if size == 0 { fail :no_data }
@@ -22,8 +28,25 @@ pub fn Gaps.new(size: Size, missing: [Int]) -> Gaps fails Problem {
   if missing.first_where(at => not 0 <= at < size) is some(at) { fail :missing_outside_data(at) }
 
   var is_observed = List.filled(size, true), totals: List<Int> = [0]
-  for at in missing { is_observed[at] = false }
-  for at in 0..size { totals.push(totals[at] + Int(is_observed[at])) }
+  for i, at in missing {
+    invariant is_observed.size == size
+    invariant every other in 0..size { is_observed[other] == not missing[..i].has(other) }
+
+    is_observed[at] = false
+  }
+
+  prove every at in 0..size { is_observed[at] == not missing.has(at) }
+  for at in 0..size {
+    invariant totals.size == at + 1
+    invariant every i in 0..=at { totals[i] == count_observed(missing, i) }
+    invariant every i in 0..at { totals[i + 1] - totals[i] == Int(is_observed[i]) }
+    invariant every i in 0..=at {
+      every j in 0..i { 0 <= totals[i] - totals[j] <= i - j }
+    }
+
+    totals.push(totals[at] + Int(is_observed[at]))
+  }
+
   if totals[size] == 0 { fail :no_data }
   Gaps { size, missing, totals }
 }
@@ -40,12 +63,35 @@ pub fn Gaps.is_missing(self, at: Int) -> Bool { @observed_between(at, at + 1) ==
 
 // Returns the values with the missing ones taken out.
 pub fn Gaps.take_out(self, values: [F64]) -> List<F64> {
+  proved require values.size == @size
+  claim result.size == @observed_before(@size)
+  claim every at, value in values {
+    @is_missing(at)
+      or (0 <= @observed_before(at) < result.size
+        and identical(result[@observed_before(at)], value))
+  }
+
+  claim if (every at, value in values { @is_missing(at) or value.is_finite() }) {
+    every value in result { value.is_finite() }
+  }
+
   var observed = List<F64>()
   for at, value in values {
+    invariant observed.size == @observed_before(at)
+    invariant every i in 0..at {
+      @is_missing(i)
+        or (0 <= @observed_before(i) < observed.size
+          and identical(observed[@observed_before(i)], values[i]))
+    }
+
     if not @is_missing(at) { observed.push(value) }
   }
 
   observed
+}
+
+pub spec fn Gaps.match_marks(self, missing: [Int]) -> Bool {
+  every at in 0..=@size { @observed_before(at) == count_observed(missing, at) }
 }
 
 // Whether the missing positions are all in the series, and leave something observed.
@@ -56,6 +102,8 @@ pub spec fn leave_data(missing: [Int], size: Int) -> Bool {
 // How many of the positions before `end` aren't missing.
 pub spec fn count_observed(missing: [Int], end: Int) -> Int {
   claim 0 <= result <= max(end, 0)
+  claim if missing.is_empty() { result == max(end, 0) }
+  claim (result == 0) == every at in 0..end { missing.has(at) }
 
   if end <= 0 {
     0

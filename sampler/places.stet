@@ -15,49 +15,94 @@ import ./layout { Layout, are_spaced }
 data Place { first: Int, last: Int }
 
 pub type Places {
-  // How many positions there are, missing or not.
-  pub readonly size: Size,
+  pub readonly gaps: Gaps,
   // The chain's layout that has only the required boundaries.
   pub readonly fewest: Layout,
   // This is empty if nothing is missing, since each edge is then its own position.
   by_edge: List<Place>,
 }
+  claim @fewest.size == @gaps.observed_before(@gaps.size)
+  claim if @gaps.missing.is_empty() {
+    @by_edge.is_empty()
+  } else {
+    are_places(@by_edge, @gaps) and pins(@by_edge, @gaps, 0) and pins(@by_edge, @gaps, @gaps.size)
+  }
 
 pub fn Places.new(size: Size, missing: [Int], min_length: Int, required: [Int]) -> Places
     fails Problem {
   claim succeeds == can_be_cut(size, missing, min_length, required)
   claim if succeeds {
-    result.size == size
+    result.gaps.size == size
       and result.fewest.min_length == min_length
       and result.suit(missing, required)
   }
 
   gaps = Gaps(size, missing)
-  fixed = Layout(size, min_length, required).edges
+  fixed = fixed_positions(gaps, min_length, required)
+  fewest = closed_up_layout(gaps, min_length, required)
+  prove fixed.has(0) and fixed.has(size) and every at in required { fixed.has(at) }
+  by_edge: List<Place> = if gaps.missing.is_empty() { [] } else { places_by_edge(gaps, fixed) }
+  Places { gaps, fewest, by_edge }
+}
+
+// Returns the ends and the required boundaries, in order.
+fn fixed_positions(gaps: Gaps, min_length: Int, required: [Int]) -> List<Int> fails Problem {
+  proved require gaps.size >= 1
+  claim succeeds == (min_length >= 1 and leave_observed(gaps, min_length, required))
+  claim if succeeds {
+    every at: Int {
+      result.has(at) == (at == 0 or at == gaps.size or required.has(at))
+    }
+  }
+
+  claim if succeeds { are_apart(result, gaps) }
+
+  fixed = Layout(gaps.size, min_length, required).edges
+  prove every at: Int {
+    fixed.has(at) == (at == 0 or at == gaps.size or required.has(at))
+  }
+
   for i in 1..fixed.size {
+    invariant every a in 0..i {
+      every b in 0..a { gaps.observed_between(fixed[b], fixed[a]) >= min_length }
+    }
+
     (start, end) = (fixed[i - 1], fixed[i])
     if gaps.observed_between(start, end) < min_length { fail :piece_too_short(start, end) }
   }
 
-  required_edges = required.map(at => gaps.observed_before(at))
-  fewest = Layout(gaps.observed_before(size), min_length, required_edges)
-  Places {
-    size,
-    fewest,
-    by_edge: if missing.is_empty() { [] } else { places_by_edge(gaps, fixed) },
-  }
+  fixed
+}
+
+fn closed_up_layout(gaps: Gaps, min_length: Int, required: [Int]) -> Layout fails Problem {
+  proved require min_length >= 1 and leave_observed(gaps, min_length, required)
+  claim succeeds
+    and result.size == gaps.observed_before(gaps.size)
+    and result.min_length == min_length
+  claim succeeds and every at in required { result.required.has(gaps.observed_before(at)) }
+
+  Layout(gaps.observed_before(gaps.size), min_length, required.map(at => gaps.observed_before(at)))
 }
 
 fn places_by_edge(gaps: Gaps, fixed: [Int]) -> List<Place> {
+  proved require are_apart(fixed, gaps)
+  claim are_places(result, gaps) and every at in fixed { pins(result, gaps, at) }
+
   var places = List<Place>(), first = 0
-  for at in 0..=gaps.size {
-    if at == gaps.size or not gaps.is_missing(at) {
-      places.push(Place { first, last: at })
-      first = at + 1
-    }
+  for at in 0..gaps.size {
+    invariant 0 <= first <= at
+      and places.size == gaps.observed_before(first) == gaps.observed_before(at)
+    invariant every edge, place in places { place.is_of(edge, gaps) }
+
+    if gaps.is_missing(at) { continue }
+    places.push(Place { first, last: at })
+    first = at + 1
   }
 
-  for at in fixed {
+  places.push(Place { first, last: gaps.size })
+  for i, at in fixed {
+    invariant are_places(places, gaps) and every j in 0..i { pins(places, gaps, fixed[j]) }
+
     places[gaps.observed_before(at)] = Place { first: at, last: at }
   }
 
@@ -69,7 +114,7 @@ fn Places.of(self, edge: Int) -> Place {
 }
 
 // Returns how many missing positions could have a lone change that obeys the rules.
-pub fn Places.open_missing(self) -> Int {
+pub fn Places.open_missing(self) -> Size {
   if @by_edge.is_empty() { return 0 }
   (edges, min_length) = (@fewest.edges, @fewest.min_length)
   var count = 0
@@ -84,10 +129,24 @@ pub fn Places.open_missing(self) -> Int {
 
 // Returns a position for each of the layout's edges.
 pub fn Places.pick<D: Dice>(self, layout: Layout, edit dice: D) -> List<Int> {
+  proved require layout.size == @fewest.size
+  claim @are_picks(result, layout)
+  claim result.size >= 2 and result[0] == 0 and result[result.size - 1] == @gaps.size
+  claim are_spaced(result, layout.min_length) and are_spaced(result, 1)
+
   var positions = List<Int>()
-  for edge in layout.edges {
+  for done, edge in layout.edges {
+    invariant positions.size == done
+    invariant every i, at in positions {
+      @of(layout.edges[i]).first <= at <= @of(layout.edges[i]).last
+    }
+
     Place { first, last } = @of(edge)
     positions.push(if first == last { first } else { first + dice.roll(last - first + 1) })
+  }
+
+  prove every i, at in positions {
+    0 <= at <= @gaps.size and @gaps.observed_before(at) == layout.edges[i]
   }
 
   positions
@@ -105,7 +164,12 @@ pub ClosedUp<M> is Model {
   fn log_evidence(self, start: Int, end: Int) -> F64 {
     Place { first, last } = @places.of(start)
     log_evidence = @series.log_evidence(last, @places.of(end).last)
-    if first < last { log_evidence + F64(last - first + 1).ln() } else { log_evidence }
+    if first == last { return log_evidence }
+    weighed = log_evidence + F64(last - first + 1).ln()
+
+    // The prover can't bound a log, and `sample` claims that bad evidence is the series' own.
+    if log_evidence.is_finite() and not weighed.is_finite() { panic("a log can't overflow a sum") }
+    weighed
   }
 
   fn draw_level(self, start: Int, end: Int, edit rng: Rng) -> F64 {
@@ -124,29 +188,90 @@ pub spec fn can_be_cut(size: Int, missing: [Int], min_length: Int, required: [In
   leave_data(missing, size)
     and min_length >= 1
     and (every at in required { 0 <= at <= size })
-    and every start in [0, size] + required {
-      every end in [0, size] + required {
-        end <= start or count_observed(missing, end) - count_observed(missing, start) >= min_length
-      }
-    }
-}
-
-// Whether each edge's positions come after that many observed values, and a fixed edge has only its
-// own position.
-pub spec fn Places.suit(self, missing: [Int], required: [Int]) -> Bool {
-  (@by_edge.is_empty() or @by_edge.size == @fewest.size + 1)
-    and (every edge in 0..=@fewest.size {
-      @of(edge).first <= @of(edge).last and every at in @of(edge).first..=@of(edge).last {
-        0 <= at <= @size and count_observed(missing, at) == edge
-      }
-    })
-    and @pins(0, 0)
-    and @pins(@fewest.size, @size)
+    and holds(missing, 0, size, min_length)
     and every at in required {
-      @fewest.required.has(count_observed(missing, at)) and @pins(count_observed(missing, at), at)
+      (at == 0 or holds(missing, 0, at, min_length))
+        and (at == size or holds(missing, at, size, min_length))
+        and every other in required { other <= at or holds(missing, at, other, min_length) }
     }
 }
 
-spec fn Places.pins(self, edge: Int, at: Int) -> Bool {
-  0 <= edge <= @fewest.size and @of(edge).first == at and @of(edge).last == at
+spec fn holds(missing: [Int], start: Int, end: Int, min_length: Int) -> Bool {
+  count_observed(missing, end) - count_observed(missing, start) >= min_length
+}
+
+// The same, for gaps that have been counted.
+spec fn leave_observed(gaps: Gaps, min_length: Int, required: [Int]) -> Bool {
+  gaps.observed_before(gaps.size) >= min_length
+    and (every at in required { 0 <= at <= gaps.size })
+    and every at in required {
+      (at == 0 or gaps.observed_before(at) >= min_length)
+        and (at == gaps.size or gaps.observed_between(at, gaps.size) >= min_length)
+        and every other in required {
+          other <= at or gaps.observed_between(at, other) >= min_length
+        }
+    }
+}
+
+// Whether the gaps are these, and each required boundary is an edge that has only its own position.
+pub spec fn Places.suit(self, missing: [Int], required: [Int]) -> Bool {
+  opaque
+  @gaps.match_marks(missing) and every at in required {
+    0 <= at <= @gaps.size
+      and @fewest.required.has(@gaps.observed_before(at))
+      and (@by_edge.is_empty() or pins(@by_edge, @gaps, at))
+  }
+}
+
+// Whether each of the layout's edges is at one of its positions.
+pub spec fn Places.are_picks(self, positions: [Int], layout: Layout) -> Bool {
+  opaque
+  layout.size == @fewest.size and positions.size == layout.edges.size and every i, at in positions {
+    @of(layout.edges[i]).first <= at <= @of(layout.edges[i]).last
+  }
+}
+
+// Whether the positions are in the series, in order, with an observed value between any two.
+spec fn are_apart(positions: [Int], gaps: Gaps) -> Bool {
+  (every at in positions { 0 <= at <= gaps.size }) and every i, at in positions {
+    every j in 0..i { gaps.observed_between(positions[j], at) >= 1 }
+  }
+}
+
+spec fn are_places(places: [Place], gaps: Gaps) -> Bool {
+  places.size == gaps.observed_before(gaps.size) + 1
+    and every edge, place in places { place.is_of(edge, gaps) }
+}
+
+spec fn Place.is_of(self, edge: Int, gaps: Gaps) -> Bool {
+  0 <= @first <= @last <= gaps.size
+    and gaps.observed_before(@first) == edge == gaps.observed_before(@last)
+}
+
+// Whether the edge at this position has no other.
+spec fn pins(places: [Place], gaps: Gaps, at: Int) -> Bool {
+  0 <= at <= gaps.size
+    and 0 <= gaps.observed_before(at) < places.size
+    and places[gaps.observed_before(at)].first == at == places[gaps.observed_before(at)].last
+}
+
+// Picks keep the rules in the caller's numbering, just as the layout does in its own.
+pub proof fn picks_obey(
+  places: Places,
+  layout: Layout,
+  positions: [Int],
+  missing: [Int],
+  required: [Int],
+) {
+  require places.suit(missing, required), places.are_picks(positions, layout)
+  require layout.has_rules_of(places.fewest)
+  claim positions.size == layout.edges.size
+  claim every i, at in positions { count_observed(missing, at) == layout.edges[i] }
+  claim every at in required { positions.has(at) }
+
+  unfold places.suit(missing, required)
+  unfold places.are_picks(positions, layout)
+  prove every i, at in positions {
+    0 <= at <= places.gaps.size and places.gaps.observed_before(at) == layout.edges[i]
+  }
 }

@@ -17,7 +17,7 @@ pub type PriorWeights { prior: ChangePrior, fewest_pieces: Int, open_positions: 
 
 // The layout has to have only its required boundaries. It doesn't count missing positions, so
 // `open_missing` says how many of those are open too.
-pub fn PriorWeights.new(prior: ChangePrior, layout: Layout, open_missing: Int = 0) -> PriorWeights
+pub fn PriorWeights.new(prior: ChangePrior, layout: Layout, open_missing: Size = 0) -> PriorWeights
     fails Problem {
   match prior {
     :expected_changes(mean) => if not (mean > 0.0 and mean.is_finite()) {
@@ -26,7 +26,7 @@ pub fn PriorWeights.new(prior: ChangePrior, layout: Layout, open_missing: Int = 
     :change_chance(chance) => if not 0.0 < chance < 1.0 { fail :bad_setting("change_chance") }
   }
 
-  var open_positions = open_missing
+  var open_positions: Int = open_missing
   for i in 1..layout.edges.size {
     open_positions += max(layout.edges[i] - layout.edges[i - 1] - 2 * layout.min_length + 1, 0)
   }
