@@ -1,7 +1,10 @@
 // Laws about several calls. This file is only here for its proofs, and users can't import it.
 
 import random { Rng }
+import ./models/counts { CountPrior, Counts }
+import ./models/measurements { MeasurementPrior, Measurements }
 import ./models/model { Model }
+import ./problem { Problem }
 import ./sampler/chain { step }
 import ./sampler/dice { Dice }
 import ./sampler/guide { Guide }
@@ -15,6 +18,51 @@ import ./segmentation { Segmentation }
 pub proof fn covers_exactly_once(drawn: Segmentation, at: Int) {
   claim drawn.pieces.count(piece => piece.start <= at < piece.end)
     == if 0 <= at < drawn.size() { 1 } else { 0 }
+}
+
+// Whatever is stored at the marked positions, the caller gets the same model or the same refusal.
+pub proof fn marked_readings_are_ignored(
+  a: [F64],
+  b: [F64],
+  prior: MeasurementPrior,
+  missing: [Int],
+) {
+  require agree(a, b, missing)
+  claim identical(from_readings(a, prior, missing), from_readings(b, prior, missing))
+}
+
+pub proof fn marked_counts_are_ignored(
+  a: [Int],
+  b: [Int],
+  prior: CountPrior,
+  missing: [Int],
+  exposures: (List<F64>, List<F64>)?,
+) {
+  require agree(a, b, missing),
+    if exposures is some((for_a, for_b)) { agree(for_a, for_b, missing) }
+  claim identical(
+    from_counts(a, prior, missing, exposures.map(both => both.0)),
+    from_counts(b, prior, missing, exposures.map(both => both.1)),
+  )
+}
+
+spec fn agree<T: Exact>(a: [T], b: [T], missing: [Int]) -> Bool {
+  a.size == b.size and every at in 0..a.size { missing.has(at) or identical(a[at], b[at]) }
+}
+
+type Answer<M> = accepted(M) | refused(Problem)
+
+fn from_readings(values: [F64], prior: MeasurementPrior, missing: [Int]) -> Answer<Measurements> {
+  :accepted(Measurements(values, prior, missing) catch e { return :refused(e) })
+}
+
+fn from_counts(
+  counts: [Int],
+  prior: CountPrior,
+  missing: [Int],
+  exposure: [F64]?,
+) -> Answer<Counts> {
+  :accepted(Counts(counts, prior, missing, exposure) catch e { return :refused(e) })
 }
 
 pub fn reverse_undoes_move(edit layout: Layout, move: Move) {

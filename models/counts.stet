@@ -75,27 +75,29 @@ pub fn Counts.new(
   }
 
   if exposure is some(given) and given.size != counts.size { fail :wrong_number_of_exposures }
-  gaps = Gaps(counts.size, missing + (exposure.map(given => unexposed(counts, given)) else []))
-  prove every at in 0..counts.size {
-    gaps.is_missing(at) == is_missing(at, counts, missing, exposure)
-  }
-
-  observed = List.filled_by(counts.size, at => if gaps.is_missing(at) { 0 } else { counts[at] })
+  marks = Gaps(counts.size, missing)
+  observed = marks.blank_out(counts, 0)
+  amounts = exposure.map(given => marks.blank_out(given, 0.0))
   prove observed == seen
-  largest = observed.max() else fail :no_data
+  from_blanked(observed, amounts, prior, marks)
+}
+
+// Each marked position has a count of 0 here, and an exposure of 0 if there are any.
+fn from_blanked(counts: [Int], exposure: List<F64>?, prior: CountPrior, marks: Gaps) -> Counts
+    fails Problem {
+  gaps = if exposure is some(given) { Gaps(counts.size, unexposed(counts, given)) } else { marks }
+  largest = counts.max() else fail :no_data
   var totals: List<Int> = [0]
-  for at, count in observed {
-    invariant totals.size == at + 1 and totals[at] == observed[..at].sum() <= gamma.max_shape
-    invariant every i in 0..at {
-      observed[i] >= 0 and totals[i + 1] - totals[i] == observed[i]
-    }
+  for at, count in counts {
+    invariant totals.size == at + 1 and totals[at] == counts[..at].sum() <= gamma.max_shape
+    invariant every i in 0..at { counts[i] >= 0 and totals[i + 1] - totals[i] == counts[i] }
 
     if count < 0 { fail :negative_count(at) }
     if count > gamma.max_shape - totals[at] { fail :counts_too_large }
     totals.push(totals[at] + count)
   }
 
-  checked: Exposure? = if exposure is some(given) { Exposure(observed, given, gaps) } else { none }
+  checked: Exposure? = if exposure is some(given) { Exposure(counts, given) } else { none }
   shape = prior.shape
   if not gamma.is_valid_shape(shape) { fail :bad_setting("shape") }
   mean = prior.mean else checked?.largest_rate else F64(max(largest, 1))

@@ -2,7 +2,6 @@
 
 import ../problem { Problem }
 import ./gamma
-import ./gaps { Gaps }
 import ./sum_tree { SumTree }
 
 pub type Exposure {
@@ -10,6 +9,7 @@ pub type Exposure {
   pub readonly sums: SumTree,
   // The largest count per unit, or one over the largest exposure if every count is 0.
   pub readonly largest_rate: F64,
+  // The least exposure that isn't 0.
   least: F64,
 }
 
@@ -23,34 +23,32 @@ pub fn unexposed(counts: [Int], given: [F64]) -> List<Int> {
   List.filled_by(counts.size, at => at).filter(at => counts[at] == 0 and given[at] == 0.0)
 }
 
-// The gaps have to include the unexposed positions.
-pub fn Exposure.new(counts: [Int], given: [F64], gaps: Gaps) -> Exposure fails Problem {
-  require given.size == counts.size, gaps.size == counts.size
-  claim succeeds
-    == every at, amount in given { gaps.is_missing(at) or 0.0 < amount < F64.infinity() }
+pub fn Exposure.new(counts: [Int], given: [F64]) -> Exposure fails Problem {
+  require given.size == counts.size
+  claim succeeds == every at, amount in given {
+    (counts[at] == 0 and amount == 0.0) or 0.0 < amount < F64.infinity()
+  }
 
   claim if fails reason { reason is :bad_exposure(_) | :count_without_exposure(_) }
   claim if succeeds {
-    result.sums.size() == given.size and every at, amount in given {
-      identical(result.sums.value_at(at), if gaps.is_missing(at) { 0.0 } else { amount })
-    }
+    result.sums.size() == given.size
+      and every at, amount in given { identical(result.sums.value_at(at), amount) }
   }
 
   var least = F64.infinity(), most = 0.0, largest_rate = 0.0
   for at, amount in given {
-    if gaps.is_missing(at) { continue }
     if not 0.0 <= amount < F64.infinity() { fail :bad_exposure(at) }
-    if amount == 0.0 { fail :count_without_exposure(at) }
+    if amount == 0.0 {
+      if counts[at] == 0 { continue }
+      fail :count_without_exposure(at)
+    }
+
     (least, most) = (min(least, amount), max(most, amount))
     largest_rate = max(largest_rate, F64(counts[at]) / amount)
   }
 
   Exposure {
-    sums: SumTree(List.filled_by(given.size, at => if gaps.is_missing(at) {
-      0.0
-    } else {
-      given[at]
-    })),
+    sums: SumTree(given),
     largest_rate: if largest_rate > 0.0 { largest_rate } else { 1.0 / most },
     least,
   }

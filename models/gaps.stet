@@ -61,6 +61,11 @@ pub fn Gaps.observed_between(self, start: Int, end: Int) -> Int {
 
 pub fn Gaps.is_missing(self, at: Int) -> Bool { @observed_between(at, at + 1) == 0 }
 
+// Returns the values with `blank` in place of each missing one.
+pub fn Gaps.blank_out<T: Copy + Owned>(self, values: [T], blank: T) -> List<T> {
+  List.filled_by(@size, at => if @is_missing(at) { blank } else { values[at] })
+}
+
 // Returns the values with the missing ones taken out.
 pub fn Gaps.take_out(self, values: [F64]) -> List<F64> {
   proved require values.size == @size

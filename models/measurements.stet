@@ -74,11 +74,9 @@ pub fn Measurements.new(
   }
 
   gaps = Gaps(values.size, missing)
-  for at, value in values {
-    if not (value.is_finite() or gaps.is_missing(at)) { fail :not_finite(at) }
-  }
-
-  from_observed(gaps.take_out(values), prior, gaps)
+  blanked = gaps.blank_out(values, 0.0)
+  if blanked.find_where(value => not value.is_finite()) is some(at) { fail :not_finite(at) }
+  from_observed(gaps.take_out(blanked), prior, gaps)
 }
 
 spec fn Measurements.value_at(self, at: Int) -> F64 { @tree.value_at(@gaps.observed_before(at)) }
