@@ -17,10 +17,9 @@ import ./models/model { has_bad_evidence, has_bad_level }
 import ./plain
 import ./posterior
 import ./problem
-import ./sampler/chain
 import ./sampler/guide { Guide }
 import ./sampler/layout { Layout }
-import ./sampler/places { ClosedUp, Places, can_be_cut, picks_obey }
+import ./sampler/places { Places, can_be_cut, picks_obey }
 import ./sampler/prior { PriorWeights }
 import ./segmentation
 
@@ -107,27 +106,20 @@ pub fn sample<M: Model>(series: M, min_length: Int, options: Options = Options {
   claim same as plain.sample
 
   places = Places(series.size(), series.marked_missing(), min_length, options.required)
-  observed = ClosedUp(series, places)
   var state = copy places.fewest
   weights = PriorWeights(options.prior, state, places.open_missing())
   Schedule { burn_in, steps_per_sample } = options.schedule(state.size)
-  guide = Guide(observed, state, weights) catch e { fail places.renumber(e) }
+  guide = places.guide(series, weights)
   var rng = random.new(options.seed), samples = List<Segmentation>()
   if options.start is :many_pieces { state.cut_every(starting_piece_length) }
-  advance(edit state, burn_in, observed, weights, guide, edit rng) catch e {
-    fail places.renumber(e)
-  }
-
+  advance(edit state, burn_in, series, places, weights, guide, edit rng)
   for i in 0..options.samples {
     invariant state.has_rules_of(places.fewest) and samples.size == i
     invariant every drawn in samples {
       drawn.obeys(places.gaps.size, missing, min_length, options.required)
     }
 
-    advance(edit state, steps_per_sample, observed, weights, guide, edit rng) catch e {
-      fail places.renumber(e)
-    }
-
+    advance(edit state, steps_per_sample, series, places, weights, guide, edit rng)
     positions = places.pick(state, edit rng)
     proof picks_obey(places, state, positions, missing, options.required)
     samples.push(segmentation.draw(positions, series, edit rng))
@@ -167,6 +159,7 @@ fn advance<M: Model>(
   edit state: Layout,
   steps: Int,
   series: M,
+  places: Places,
   weights: PriorWeights,
   guide: Guide,
   edit rng: random.Rng,
@@ -174,7 +167,9 @@ fn advance<M: Model>(
   claim state.has_rules_of(old state)
   claim if fails reason { has_bad_evidence(series, reason) }
 
-  for _ in 0..steps { _ = chain.step(edit state, series, weights, guide, edit rng) }
+  for _ in 0..steps {
+    _ = places.step(edit state, series, weights, guide, edit rng)
+  }
 }
 
 data Schedule { burn_in: Int, steps_per_sample: Int }

@@ -6,15 +6,12 @@ import ./changepoints { Options }
 import ./models/model { Model }
 import ./posterior { Posterior }
 import ./problem { Problem }
-import ./sampler/chain { step }
-import ./sampler/guide { Guide }
-import ./sampler/places { ClosedUp, Places }
+import ./sampler/places { Places }
 import ./sampler/prior { PriorWeights }
 import ./segmentation { Segmentation }
 
 pub fn sample<M: Model>(series: M, min_length: Int, options: Options) -> Posterior fails Problem {
   places = Places(series.size(), series.marked_missing(), min_length, options.required)
-  observed = ClosedUp(series, places)
   var layout = copy places.fewest
   weights = PriorWeights(options.prior, layout, places.open_missing())
   usual_steps = max(layout.size / 30, 1000)
@@ -23,16 +20,16 @@ pub fn sample<M: Model>(series: M, min_length: Int, options: Options) -> Posteri
   if options.samples < 1 { fail :bad_setting("samples") }
   if steps_per_sample < 1 { fail :bad_setting("steps_per_sample") }
   if burn_in < 0 { fail :bad_setting("burn_in") }
-  guide = Guide(observed, layout, weights) catch e { fail places.renumber(e) }
+  guide = places.guide(series, weights)
   var rng = random.new(options.seed), samples = List<Segmentation>()
   if options.start is :many_pieces { layout.cut_every(8) }
   for _ in 0..burn_in {
-    _ = step(edit layout, observed, weights, guide, edit rng) catch e { fail places.renumber(e) }
+    _ = places.step(edit layout, series, weights, guide, edit rng)
   }
 
   for _ in 0..options.samples {
     for _ in 0..steps_per_sample {
-      _ = step(edit layout, observed, weights, guide, edit rng) catch e { fail places.renumber(e) }
+      _ = places.step(edit layout, series, weights, guide, edit rng)
     }
 
     samples.push(segmentation.draw(places.pick(layout, edit rng), series, edit rng))

@@ -6,10 +6,14 @@
 
 import random { Rng }
 import ../models/gaps { Gaps, count_observed, leave_data }
-import ../models/model { Model }
+import ../models/model { Model, has_bad_evidence }
 import ../problem { Problem }
+import ./chain { Outcome }
 import ./dice { Dice }
+import ./guide { Guide }
 import ./layout { Layout, are_spaced }
+import ./prior { PriorWeights }
+import ./proposal { next_proposal }
 
 // The positions that an edge stands for, from `first` to `last`.
 data Place { first: Int, last: Int }
@@ -152,12 +156,45 @@ pub fn Places.pick<D: Dice>(self, layout: Layout, edit dice: D) -> List<Int> {
   positions
 }
 
+// Returns the chain's guide. Here and in `step`, a full series is used directly, which is faster.
+pub fn Places.guide<M: Model>(self, series: M, prior: PriorWeights) -> Guide fails Problem {
+  claim if succeeds { result.size == @fewest.size }
+  claim if fails reason { has_bad_evidence(series, reason) }
+
+  if @by_edge.is_empty() { return Guide(series, @fewest, prior) }
+  Guide(ClosedUp { series, places: self }, @fewest, prior) catch e { fail @renumber(e) }
+}
+
+// Takes one step of the chain.
+pub fn Places.step<M: Model>(
+  self,
+  edit layout: Layout,
+  series: M,
+  prior: PriorWeights,
+  guide: Guide,
+  edit rng: Rng,
+) -> Outcome fails Problem {
+  claim layout.has_rules_of(old layout)
+  claim (succeeds and result is :accepted(_)) or identical(layout, old layout)
+  claim if succeeds {
+    result.proposal() == next_proposal(old layout, guide, old rng)
+  }
+
+  claim if fails reason { has_bad_evidence(series, reason) }
+
+  if @by_edge.is_empty() {
+    return chain.step(edit layout, series, prior, guide, edit rng)
+  }
+
+  chain.step(edit layout, ClosedUp { series, places: self }, prior, guide, edit rng) catch e {
+    fail @renumber(e)
+  }
+}
+
 // A series with its gaps closed up, which is what the chain sees.
-pub type ClosedUp<M: Model> { series: read M, places: read Places }
+type ClosedUp<M: Model> { series: read M, places: read Places }
 
-pub fn ClosedUp.new(series: M, places: Places) -> ClosedUp<M> { ClosedUp { series, places } }
-
-pub ClosedUp<M> is Model {
+ClosedUp<M> is Model {
   fn size(self) -> Size { @places.fewest.size }
 
   // This includes the weight of the piece's first edge.
@@ -178,7 +215,7 @@ pub ClosedUp<M> is Model {
 }
 
 // Puts a problem that the chain met with a `ClosedUp` in the caller's numbering.
-pub fn Places.renumber(self, take problem: Problem) -> Problem {
+fn Places.renumber(self, take problem: Problem) -> Problem {
   :bad_evidence(start, end) = problem else return problem
   :bad_evidence(@of(start).last, @of(end).last)
 }

@@ -1,5 +1,5 @@
 import ./exhaustive { EveryRoll, every_segmentation, exact_posterior, layout_with }
-import ./prior { ChangePrior, PriorWeights }
+import ./prior { ChangePrior }
 
 // Ten positions, whose pieces have whatever evidence their first and last observed ones give.
 data Patchy { missing: List<Int> }
@@ -34,7 +34,7 @@ test "the chain's layouts, and then their picks, give the exact posterior" (
     return
   }
 
-  (observed, fewest) = (ClosedUp(series, places), places.fewest)
+  (observed, fewest) = (ClosedUp { series, places }, places.fewest)
   weights = PriorWeights(prior, fewest, places.open_missing())
   var found = Map<List<Int>, F64>(), total = 0.0
   for edges in every_segmentation(fewest.size, min_length, fewest.edges) {
