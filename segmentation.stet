@@ -74,8 +74,6 @@ pub fn draw<M: Model>(edges: [Int], model: M, edit rng: Rng) -> Segmentation fai
 
   var pieces = List<Piece>()
   for i in 0..edges.size - 1 {
-    invariant pieces.size == i and has_edges(pieces, edges)
-
     (start, end) = (edges[i], edges[i + 1])
     level = model.draw_level(start, end, edit rng)
     if not level.is_finite() { fail :bad_level(start, end) }

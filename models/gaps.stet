@@ -40,9 +40,6 @@ pub fn Gaps.new(size: Size, missing: [Int]) -> Gaps fails Problem {
     invariant totals.size == at + 1
     invariant every i in 0..=at { totals[i] == count_observed(missing, i) }
     invariant every i in 0..at { totals[i + 1] - totals[i] == Int(is_observed[i]) }
-    invariant every i in 0..=at {
-      every j in 0..i { 0 <= totals[i] - totals[j] <= i - j }
-    }
 
     totals.push(totals[at] + Int(is_observed[at]))
   }
@@ -83,11 +80,6 @@ pub fn Gaps.take_out(self, values: [F64]) -> List<F64> {
   var observed = List<F64>()
   for at, value in values {
     invariant observed.size == @observed_before(at)
-    invariant every i in 0..at {
-      @is_missing(i)
-        or (0 <= @observed_before(i) < observed.size
-          and identical(observed[@observed_before(i)], values[i]))
-    }
 
     if not @is_missing(at) { observed.push(value) }
   }

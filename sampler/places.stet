@@ -62,10 +62,6 @@ fn fixed_positions(gaps: Gaps, min_length: Int, required: [Int]) -> List<Int> fa
   claim if succeeds { are_apart(result, gaps) }
 
   fixed = Layout(gaps.size, min_length, required).edges
-  prove every at: Int {
-    fixed.has(at) == (at == 0 or at == gaps.size or required.has(at))
-  }
-
   for i in 1..fixed.size {
     invariant every a in 0..i {
       every b in 0..a { gaps.observed_between(fixed[b], fixed[a]) >= min_length }
@@ -94,9 +90,9 @@ fn places_by_edge(gaps: Gaps, fixed: [Int]) -> List<Place> {
 
   var places = List<Place>(), first = 0
   for at in 0..gaps.size {
+    // The positions from `first` up to `at` are all missing, and belong to the next edge.
     invariant 0 <= first <= at
       and places.size == gaps.observed_before(first) == gaps.observed_before(at)
-    invariant every edge, place in places { place.is_of(edge, gaps) }
 
     if gaps.is_missing(at) { continue }
     places.push(Place { first, last: at })
@@ -104,9 +100,7 @@ fn places_by_edge(gaps: Gaps, fixed: [Int]) -> List<Place> {
   }
 
   places.push(Place { first, last: gaps.size })
-  for i, at in fixed {
-    invariant are_places(places, gaps) and every j in 0..i { pins(places, gaps, fixed[j]) }
-
+  for at in fixed {
     places[gaps.observed_before(at)] = Place { first: at, last: at }
   }
 
@@ -139,18 +133,9 @@ pub fn Places.pick<D: Dice>(self, layout: Layout, edit dice: D) -> List<Int> {
   claim are_spaced(result, layout.min_length) and are_spaced(result, 1)
 
   var positions = List<Int>()
-  for done, edge in layout.edges {
-    invariant positions.size == done
-    invariant every i, at in positions {
-      @of(layout.edges[i]).first <= at <= @of(layout.edges[i]).last
-    }
-
+  for edge in layout.edges {
     Place { first, last } = @of(edge)
     positions.push(if first == last { first } else { first + dice.roll(last - first + 1) })
-  }
-
-  prove every i, at in positions {
-    0 <= at <= @gaps.size and @gaps.observed_before(at) == layout.edges[i]
   }
 
   positions
@@ -305,10 +290,4 @@ pub proof fn picks_obey(
   claim positions.size == layout.edges.size
   claim every i, at in positions { count_observed(missing, at) == layout.edges[i] }
   claim every at in required { positions.has(at) }
-
-  unfold places.suit(missing, required)
-  unfold places.are_picks(positions, layout)
-  prove every i, at in positions {
-    0 <= at <= places.gaps.size and places.gaps.observed_before(at) == layout.edges[i]
-  }
 }
