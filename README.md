@@ -48,7 +48,7 @@ Pass them as a third argument, as in `changepoints.Options { required: [10], see
 | `required` | `[]` | Boundaries that every segmentation keeps. |
 | `prior` | `:expected_changes(1.0)` | The number of other changes is geometric with this mean, before the minimum length rules some out. It's a weak belief, and clear data overrides it. If you know how often changes come, use `:change_chance(p)` for each position. |
 | `samples` | 1,000 | How many segmentations to return. |
-| `steps_per_sample` | a thirtieth of the size, and at least 1,000 | The chain's steps for each one. |
+| `steps_per_sample` | a thirtieth of the observed values, and at least 1,000 | The chain's steps for each one. |
 | `burn_in` | 200 times that default | The steps before those. |
 | `start` | `:many_pieces` | Where the chain starts. The other choice is `:fewest_pieces`. |
 | `seed` | 0 | The same seed gives the same samples. |
@@ -77,14 +77,16 @@ trap a run, or slow it down:
   and 0.4 with 10,000. Raise `steps_per_sample`.
 
 With the defaults, up to 10,000 measurements take 0.5 to 2.5 seconds, 100,000 take 5 to 15 seconds,
-and a million take one to three minutes. Counts take about half as long. Half or more of the time
-can go to the sums, and asking for fewer steps doesn't save that. The sums usually take 100 to 500
-bytes for each value, and the samples about 50 bytes for each of their pieces.
+and a million take one to three minutes. Counts take about half as long, and up to half as long
+again with an exposure. Only observed values count here, since the chain skips gaps. Half or more of
+the time can go to the sums, and asking for fewer steps doesn't save that. The sums usually take 100
+to 500 bytes for each value, and the samples about 50 bytes for each of their pieces.
 
 ## Models
 
 - `Counts(counts)` gives each piece a Poisson rate. Counts that scatter more than a Poisson's will
-  show extra pieces.
+  show extra pieces. **Large counts which scatter like that do better as measurements,** each
+  divided by its exposure if it has one.
 - `Measurements(values)` gives each piece a normal mean and its own noise, so it also finds changes
   in the noise. `MeasurementPrior { noise_weight: 1000.0 }` holds the noise steady instead.
 
@@ -93,6 +95,53 @@ in small changes. **A fill value such as 1e20 can hide a clear shift altogether.
 as in `MeasurementPrior { spread: 10.0 }`, brings it back. If most neighboring readings are equal,
 give a `noise` too, since the fill value then inflates that default as well. To set a prior yourself,
 see `CountPrior` and `MeasurementPrior` in models/.
+
+### Exposure and missing positions
+
+```stet
+import local/changepoints { Counts, Measurements }
+
+fn main() {
+  // A shop's sales and its hours. It closes on Sundays, and the till was broken on day 9.
+  sales = [41, 38, 43, 40, 37, 16, 0, 42, 39, -1, 62, 59, 24, 0, 61, 58, 63]
+  week = [8.0, 8.0, 8.0, 8.0, 8.0, 3.0, 0.0]
+  hours = List.filled_by(sales.size, day => week[day % 7])
+  shop = changepoints.sample(Counts(sales, missing: [9], exposure: hours), min_length: 3)
+  for day, point in shop.curve() {
+    Console.print("day {day}: {point.mean.to_fixed(1)} sales an hour")
+  }
+
+  // A sensor that was down from 4 to 6.
+  down = F64.nan()
+  readings = [9.8, 10.1, 10.3, 9.9, down, down, down, 20.2, 19.7, 20.1, 19.9]
+  sensor = changepoints.sample(Measurements(readings, missing: [4, 5, 6]), min_length: 3)
+  Console.print("a change from 4 to 7: {sensor.change_chance_between(4, 8).to_fixed(2)}")
+}
+```
+
+Run it with `stet run demo/uneven.stet`.
+
+**Counts can have an `exposure` for each position,** such as patient-days or hours open. A count's
+mean is then its piece's rate times its exposure. Levels, the curve and the prior's `mean` are rates
+per unit, and no chance depends on the units. A count of 0 with an exposure of 0 is missing.
+
+**Either model takes a list of `missing` positions.** Whatever is stored at those is ignored, and
+the default priors come from the others, which are the observed values.
+
+- Positions keep your numbering everywhere, and the curve goes on through gaps.
+- The minimum length counts observed values only, so a gap at either end belongs to the first or
+  last piece. A required boundary may be in a gap.
+- Beforehand, a change is as likely at a missing position as at any other that the rules allow. One
+  that happens during a gap is shared evenly among its positions and the one just after it, so look
+  at `change_chance_between`.
+- **A shift that comes and goes within a gap can't be seen, and the band doesn't allow for one.** It
+  only covers the pieces on either side.
+
+An exposure that's negative, NaN or infinite, a count above 0 with an exposure of 0 and a mark
+outside the series are each refused with the position. More or fewer exposures than counts are
+refused too, as is a series with nothing observed. Exposures are refused as too extreme if their sum,
+a level or the count that the prior expects could come near 1e308. So they are if rounding would
+distort the odds, which takes counts that add up to over 7e10 and exposures over 1e40 times apart.
 
 ### Coarse readings
 
@@ -152,6 +201,17 @@ Waits is Model {
 A run asks for the evidence of millions of pieces, of every length, so for a long series keep running
 totals. It only asks about pieces that the minimum length and the required boundaries allow.
 
+If your series has missing positions, list them in a fourth function:
+
+```stet
+  fn marked_missing(self) -> List<Int> { @outage }
+```
+
+Pieces are still in your numbering, so **your other functions have to skip those positions.** A
+piece's evidence mustn't depend on how many of them it has at either end: a run asks about a
+boundary just after a gap, and uses the answer for every position in it. tests/own_model.tests has
+such a model.
+
 ## What's proved
 
 The proofs hold for any model. They're about calls that return, so they don't rule out a panic or
@@ -159,22 +219,33 @@ running out of memory, and they assume that the model's functions return.
 
 **Your request**
 
-- `sample` refuses a request if the minimum length is under 1, the size or the required boundaries
-  leave no room for it, or an option is out of range. It serves every other request, unless the
-  model gives an evidence or a level that isn't finite, and then it names that piece.
-- Your options reach the chain as you gave them. `sample` gives the same samples as plain.stet, which
-  sets out from your `start` with your `seed` and `prior`, and takes `burn_in` steps and then
-  `steps_per_sample` for each sample, however large they are. `:fewest_pieces` has only your required
-  boundaries, and the pieces of `:many_pieces` are under 16 values, or twice the minimum if that's
-  more. The two versions share the step, so what it does with the prior is only tested.
-- `Counts` and `Measurements` have as many values as you gave them. `Counts` keeps each count, and
-  refuses the data just if it's empty, has a negative count or adds up to over 10^12. `Measurements`
-  refuses a NaN or an infinity, and gives the position of one.
-- `Measurements` stores every reading in its place, however far it is from the rest. It only changes
-  the units: it subtracts one number from them all, which is between 0 and each of them, and divides
-  them all by another. Working out a piece's evidence and level from what's stored is only tested.
+- `sample` refuses a request if the minimum length is under 1, the series or the required boundaries
+  leave too few observed values for it, a missing position is outside the series, or an option is
+  out of range. It serves every other request, unless the model gives an evidence or a level that
+  isn't finite, and then it names that piece, in your numbering.
+- Your options reach the chain as you gave them. `sample` gives the same samples as plain.stet,
+  which sets out from your `start` with your `seed` and `prior`, and takes `burn_in` steps and then
+  `steps_per_sample` for each sample, however large they are. `:fewest_pieces` has only your
+  required boundaries, and the pieces of `:many_pieces` have under 16 observed values, or twice the
+  minimum if that's more. The two versions share the step, so what it does with the prior is only
+  tested.
+- `Counts` and `Measurements` have as many positions as you gave them. The missing ones are just
+  those that you marked, and those with a count and an exposure of 0.
+- Whatever is stored at the marked positions, either one gives the same model or the same refusal.
+  Skipping them in a model of your own is your job.
+- `Counts` keeps each observed count and exposure. It refuses the data if nothing is observed, a
+  mark is outside it, the exposures aren't one for each count, an observed one isn't positive and
+  finite, or the observed counts have a negative one or add up to over 10^12. Otherwise it can only
+  refuse the prior, or exposures as too extreme, and which ones those are is only tested.
+- `Measurements` refuses an unmarked NaN or infinity, and gives the position of one.
+- `Measurements` stores every observed reading in its place, however far it is from the rest. It
+  only changes the units: it subtracts one number from them all, which is between 0 and each of
+  them, and divides them all by another. For both models, working out a piece's evidence and level
+  from what's stored is only tested.
 
 **The chain**
+
+It places boundaries between observed values. If one falls at a gap, each sample draws its position.
 
 - A step that rejects its proposal, has none or fails leaves the chain's boundaries as they were.
 - After every accepted move, some rolls of the dice make the next step propose its reverse, and that
@@ -188,11 +259,12 @@ running out of memory, and they assume that the model's functions return.
 
 **The answer**
 
-- There are as many segmentations as you asked for. Each covers the data exactly once, keeps your
-  required boundaries and has no piece under the minimum length.
+- There are as many segmentations as you asked for. Each covers every position exactly once, keeps
+  your required boundaries and has at least the minimum length of observed values in each piece.
 - The chance of a change at a position, or in a range, is the share of the samples that have one
-  there. It's exactly 0 just if none do, and exactly 1 just if all do. A required boundary inside the
-  data has a chance of 1, and a position under the minimum length from either end has 0.
+  there. It's exactly 0 just if none do, and exactly 1 just if all do. A required boundary inside
+  the data has a chance of 1, and a position with too few observed values before it, or from it on,
+  has 0.
 - `piece_counts()` lists just the numbers of pieces that were sampled, each once and in order, with
   its share of the samples.
 - The curve has a point for each position, made from one level of each sample: that of its piece
@@ -205,12 +277,17 @@ running out of memory, and they assume that the model's functions return.
   the exact chance of every move from every state, and check the whole step's detailed balance
   against the exact posterior. They do so with pruned sums too. On a series of 120 values, they
   check it just as exactly for some drawn moves, such as recuts of 16 to 40 pieces.
+- That gaps keep that true. For drawn gaps and rules on 10 positions, the weights that the chain is
+  given and the draws within gaps make the exact posterior, under either prior.
 - That the real generator does propose the reverse of each move, in runs on 10 values.
 - The sums, against listing every segmentation, and the chance of each proposal made from them.
 - The two models' evidence and levels, against numerical integration and known means, and their
   default priors. That they accept an ordinary prior.
 - That a piece's evidence and level are those of its readings as you gave them, on drawn series with
   readings of either sign up to 1e140, with a resolution and without.
+- That either model gives the evidence and levels that it would with the missing values taken out.
+- That each exposure is used as given, on drawn series with exposures from 1e-200 to 1e200, and that
+  their units don't change the odds. That any exposures are refused, or give finite answers.
 - That with a resolution, steady readings are one piece and real changes are found. The drawn series
   have up to 5,000 readings, a level on a step or between two, noise from 0.02 to 1.5 steps, and any
   of the prior's fields. Short ones are within 0.08 of their exact chances. Also that the units don't
@@ -227,10 +304,14 @@ running out of memory, and they assume that the model's functions return.
   Twenty years of seasonal counts, with each new year required, are within 0.1.
 - That they're enough for pieces of 1 to 5 values, to the same 0.08. Drawn series of 30,000 values or
   more, with a minimum length of 360 or a prior that makes changes costly, are within 0.1.
+- That they're enough with gaps and uneven exposure, to the same 0.08 on 120 drawn series, and that
+  a change is shared evenly over a gap of up to ten million positions.
 - That the chain finds planted changes, in series of up to 100,000 values.
 
 ## What's checked at run time
 
 - A model's evidence and levels. One that isn't finite fails the run.
+- That weighing a boundary by the length of its gap leaves the evidence finite. It would panic if
+  not, though the weight is under 40 and can't overflow anything.
 - That two runs which are compared have the same size, and that `draw_gamma` gets a positive shape
   and rate. Otherwise the call panics.
