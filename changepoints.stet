@@ -121,8 +121,14 @@ pub fn sample<M: Model>(series: M, min_length: Int, options: Options = Options {
 
     advance(edit state, steps_per_sample, series, places, weights, guide, edit rng)
     positions = places.pick(state, edit rng)
-    proof picks_obey(places, state, positions, missing, options.required)
-    samples.push(segmentation.draw(positions, series, edit rng))
+    next = segmentation.draw(positions, series, edit rng)
+
+    // The layout keeps the rules among the observed values, so its picks keep them in the series.
+    prove next.obeys(places.gaps.size, missing, min_length, options.required) by {
+      picks_obey(places, state, positions, missing, options.required)
+    }
+
+    samples.push(next)
   }
 
   prove every drawn in samples {

@@ -41,6 +41,9 @@ pub fn Places.new(size: Size, missing: [Int], min_length: Int, required: [Int]) 
       and result.suit(missing, required)
   }
 
+  // It adds no rule or boundary of its own.
+  claim if succeeds { has_only(result.fewest, result.gaps, required) }
+
   gaps = Gaps(size, missing)
   fixed = fixed_positions(gaps, min_length, required)
   fewest = closed_up_layout(gaps, min_length, required)
@@ -80,6 +83,7 @@ fn closed_up_layout(gaps: Gaps, min_length: Int, required: [Int]) -> Layout fail
     and result.size == gaps.observed_before(gaps.size)
     and result.min_length == min_length
   claim succeeds and every at in required { result.required.has(gaps.observed_before(at)) }
+  claim succeeds and has_only(result, gaps, required)
 
   Layout(gaps.observed_before(gaps.size), min_length, required.map(at => gaps.observed_before(at)))
 }
@@ -232,6 +236,16 @@ spec fn leave_observed(gaps: Gaps, min_length: Int, required: [Int]) -> Bool {
         and every other in required {
           other <= at or gaps.observed_between(at, other) >= min_length
         }
+    }
+}
+
+spec fn has_only(layout: Layout, gaps: Gaps, required: [Int]) -> Bool {
+  opaque
+  (every edge in layout.edges {
+    edge == 0 or edge == layout.size or layout.required.has(edge)
+  })
+    and every edge in layout.required {
+      any at in required { gaps.observed_before(at) == edge }
     }
 }
 
