@@ -1,4 +1,3 @@
-import arrays
 import math
 import random
 
@@ -82,7 +81,7 @@ fn log_odds(model: Counts, start: Int, at: Int, end: Int) -> F64 {
 test "with exposure, the odds are those of the likelihood, averaged numerically over the prior" {
   (counts, exposure) = ([9, 3, 0, 5, 1], [2.0, 0.5, 0.0, 1.5, 0.25])
   model = Counts(counts, CountPrior { mean: 4.0, shape: 2.0 }, exposure: exposure)
-  [before, after, whole] = arrays.map([(0, 2), (2, 5), (0, 5)], ((start, end)) => {
+  evidence = [(0, 2), (2, 5), (0, 5)].map(((start, end)) => {
     var average = 0.0
     for i in 0..30_000 {
       rate = (F64(i) + 0.5) * 0.002
@@ -97,7 +96,7 @@ test "with exposure, the odds are those of the likelihood, averaged numerically 
     average
   })
 
-  expect log_odds(model, 0, 2, 5).is_near((before * after / whole).ln(), 1e-6)
+  expect log_odds(model, 0, 2, 5).is_near((evidence[0] * evidence[1] / evidence[2]).ln(), 1e-6)
   expect mean_level(model, 1, 4).is_near((2.0 + 8.0) / (0.5 + 2.0), 0.04)
   expect model.marked_missing() == [2] and model.log_evidence(2, 3) == 0.0
 }
@@ -138,7 +137,7 @@ test "each exposure is used as given, however much larger the others are" (seed:
   model = Counts(counts, CountPrior { mean: 1.0, shape: 2.0 }, exposure: exposure)
   for at in 1..size {
     (start, end) = (rng.below(at), rng.between(at + 1, size))
-    [before, after, whole] = arrays.map([(start, at), (at, end), (start, end)], ((from, to)) => {
+    logs = [(start, at), (at, end), (start, end)].map(((from, to)) => {
       (shape, rate) = (2.0 + F64(counts[from..to].sum()), 2.0 + math.sum(exposure[from..to]))
       var same_rng = copy rng
       level = gamma.draw(shape, edit same_rng) / rate
@@ -146,7 +145,7 @@ test "each exposure is used as given, however much larger the others are" (seed:
       shape.ln_gamma() - shape * rate.ln() + 2.0 * (2.0).ln()
     })
 
-    expect log_odds(model, start, at, end).is_near(before + after - whole, 1e-6)
+    expect log_odds(model, start, at, end).is_near(logs[0] + logs[1] - logs[2], 1e-6)
   }
 }
 
