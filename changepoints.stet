@@ -17,6 +17,7 @@ import ./models/model { has_bad_evidence, has_bad_level }
 import ./plain
 import ./posterior
 import ./problem
+import ./rules { Rules }
 import ./sampler/guide { Guide }
 import ./sampler/layout { Layout }
 import ./sampler/places { Places, can_be_cut, picks_obey }
@@ -140,7 +141,7 @@ pub fn sample<M: Model>(series: M, min_length: Int, options: Options = Options {
     }
   }
 
-  posterior.from_samples(places.gaps.size, samples)
+  posterior.from_samples(Rules(places.into_gaps(), min_length, options.required), samples)
 }
 
 spec fn Options.are_valid(self, size: Int, missing: [Int], min_length: Int) -> Bool {

@@ -6,6 +6,7 @@ import ./changepoints { Options }
 import ./models/model { Model }
 import ./posterior { Posterior }
 import ./problem { Problem }
+import ./rules { Rules }
 import ./sampler/places { Places }
 import ./sampler/prior { PriorWeights }
 import ./segmentation { Segmentation }
@@ -35,5 +36,5 @@ pub fn sample<M: Model>(series: M, min_length: Int, options: Options) -> Posteri
     samples.push(segmentation.draw(places.pick(layout, edit rng), series, edit rng))
   }
 
-  posterior.from_samples(places.gaps.size, samples)
+  posterior.from_samples(Rules(places.into_gaps(), min_length, options.required), samples)
 }

@@ -2,17 +2,27 @@
 
 import ./curve { CurvePoint }
 import ./problem { Problem }
+import ./rules { Rules }
 import ./segmentation { Segmentation }
 
-pub type Posterior { pub readonly size: Size, pub readonly samples: List<Segmentation> }
+pub type Posterior {
+  pub readonly size: Size,
+  pub readonly samples: List<Segmentation>,
+  rules: Rules,
+}
   claim @samples.size >= 1
   claim every sample in @samples { sample.size() == @size }
 
-pub fn from_samples(size: Size, take samples: List<Segmentation>) -> Posterior {
-  proved require samples.size >= 1 and every sample in samples { sample.size() == size }
+// Results are equal if their samples are, however the rules were written.
+pub Posterior is Equal {
+  fn equals(self, other: Posterior) -> Bool { @samples == other.samples }
+}
+
+pub fn from_samples(take rules: Rules, take samples: List<Segmentation>) -> Posterior {
+  proved require samples.size >= 1 and every sample in samples { sample.size() == rules.gaps.size }
   claim identical(result.samples, samples)
 
-  Posterior { size, samples }
+  Posterior { size: rules.gaps.size, samples, rules }
 }
 
 pub data PieceCount { pieces: Int, chance: F64 }

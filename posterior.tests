@@ -1,5 +1,6 @@
 import random
 import ./models/counts { Counts }
+import ./models/gaps { Gaps }
 import ./sampler/layout { Layout }
 
 // Returns a posterior for six values, whose samples have these boundaries.
@@ -7,7 +8,7 @@ fn posterior_with(boundaries: [List<Int>]) -> Posterior {
   var rng = random.new(0)
   model = Counts([1, 2, 3, 4, 5, 6])
   from_samples(
-    6,
+    Rules(Gaps(6, []), 1, []),
     boundaries.map(cuts => segmentation.draw(Layout(6, 1, cuts).edges, model, edit rng)),
   )
 }

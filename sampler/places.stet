@@ -111,6 +111,9 @@ fn places_by_edge(gaps: Gaps, fixed: [Int]) -> List<Place> {
   places
 }
 
+// Hands over the gaps without copying them, since they can be as large as the series.
+pub fn Places.into_gaps(take self) -> Gaps { take @gaps }
+
 fn Places.of(self, edge: Int) -> Place {
   if @by_edge.is_empty() { Place { first: edge, last: edge } } else { @by_edge[edge] }
 }
