@@ -34,6 +34,7 @@ test "any rules are either impossible or obeyed" (
 
   expect found.samples.size == 20
   expect found.samples.all(drawn => obeys(edges_of(drawn), 12, min_length, required))
+  expect obeys(edges_of(found.summary()), 12, min_length, required)
   expect required.all(at => at == 0 or at == 12 or found.change_chances()[at] == 1.0)
 }
 
@@ -53,6 +54,7 @@ test "with any gaps, any rules are either impossible or obeyed" (
   }
 
   expect found.samples.all(drawn => obeys(edges_of(drawn), 12, min_length, required, missing))
+  expect obeys(edges_of(found.summary()), 12, min_length, required, missing)
 }
 
 // Returns a series with noise of 1, whose level is 3 wherever `is_high` says so and otherwise 0.

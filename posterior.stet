@@ -4,6 +4,9 @@ import ./curve { CurvePoint }
 import ./problem { Problem }
 import ./rules { Rules }
 import ./segmentation { Segmentation }
+import ./summary { average_level, choose_edges }
+
+const usual_coverage = 0.95
 
 pub type Posterior {
   pub readonly size: Size,
@@ -124,7 +127,7 @@ fn has_change(sample: Segmentation, start: Int, end: Int) -> Bool {
 
 // Returns the mean level at each position, with a band that holds the level with probability
 // `coverage` and leaves equal tails. The band is for the level, and values scatter more widely.
-pub fn Posterior.curve(self, coverage: F64 = 0.95) -> List<CurvePoint> fails Problem {
+pub fn Posterior.curve(self, coverage: F64 = usual_coverage) -> List<CurvePoint> fails Problem {
   claim succeeds == (0.0 <= coverage <= 1.0)
   claim if succeeds {
     result.size == @size
@@ -133,6 +136,24 @@ pub fn Posterior.curve(self, coverage: F64 = 0.95) -> List<CurvePoint> fails Pro
 
   if not 0.0 <= coverage <= 1.0 { fail :bad_setting("coverage") }
   curve.average(@samples, @size, coverage)
+}
+
+// Returns one segmentation that stands for them all, and keeps the same rules as a sample. It has
+// the commonest number of pieces, and each boundary is where the samples with that many most often
+// have it, if the rules allow. A level is the average of the curve's means over the piece's
+// observed positions. It hides how unsure each change is, which `change_chance_between` can tell
+// you.
+pub fn Posterior.summary(self) -> Segmentation {
+  edges = choose_edges(@samples, commonest_piece_count(@samples), @rules)
+  points = curve.average(@samples, @size, usual_coverage)
+  levels =
+    List.filled_by(edges.size - 1, i => average_level(points, @rules.gaps, edges[i], edges[i + 1]))
+  segmentation.with_levels(edges, levels)
+}
+
+// Returns the fewest on a tie.
+fn commonest_piece_count(samples: [Segmentation]) -> Int {
+  tally_piece_counts(samples).find_max_by(tally => tally) else panic("there's a tally for 0")
 }
 
 // Returns the largest difference between two runs in the chance of a piece count, or of a change at

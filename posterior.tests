@@ -1,3 +1,4 @@
+import math
 import random
 import ./models/counts { Counts }
 import ./models/gaps { Gaps }
@@ -72,6 +73,23 @@ test "the curve is the mean and quantiles of each position's levels" (cuts: Five
     expect middle_half[at].mean.is_near((a + b + c + d + e) / 5.0, 1e-12)
     expect (middle_half[at].low, middle_half[at].high) == (b, d)
     expect (whole[at].low, whole[at].high) == (a, e)
+  }
+}
+
+test "the summary has the commonest number of pieces, and the fewest on a tie" {
+  expect posterior_with([[], [2], [3], [3], [1, 4], [1, 4]]).summary().boundaries() == [3]
+  expect posterior_with([[1, 2, 5], [1, 2, 5], [4], [2], []]).summary().boundaries() == [2]
+  expect posterior_with([[3], []]).summary().boundaries() == []
+}
+
+test "the summary's levels are averages of the curve, which every sample has a part in" (
+  cuts: FiveSamples,
+) {
+  found = posterior_of(cuts)
+  points = found.curve()
+  for piece in found.summary().pieces {
+    total = math.sum_of(points[piece.start..piece.end], point => point.mean)
+    expect piece.level.is_near(total / F64(piece.end - piece.start), 1e-12)
   }
 }
 

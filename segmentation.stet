@@ -1,4 +1,4 @@
-// One sample from the chain.
+// One way to cut the series, which is a sample from the chain or the summary of them all.
 
 import random { Rng }
 import ./models/gaps { count_observed }
@@ -6,7 +6,7 @@ import ./models/model { Model, has_bad_level }
 import ./problem { Problem }
 import ./sampler/layout { are_spaced }
 
-// The values from `start` up to but not including `end`, and a level that was drawn for them.
+// The values from `start` up to but not including `end`, and their level. A sample's is drawn.
 pub data Piece { start: Int, end: Int, level: F64 }
 
 pub type Segmentation { pub readonly pieces: List<Piece> }
@@ -81,6 +81,21 @@ pub fn draw<M: Model>(edges: [Int], model: M, edit rng: Rng) -> Segmentation fai
   }
 
   Segmentation { pieces }
+}
+
+// Returns the pieces between these positions, with these levels.
+pub fn with_levels(edges: [Int], levels: [F64]) -> Segmentation {
+  proved require edges.size >= 2 and edges[0] == 0 and are_spaced(edges, 1)
+  proved require levels.size == edges.size - 1
+  require levels.all(level => level.is_finite())
+
+  Segmentation {
+    pieces: List.filled_by(levels.size, i => Piece {
+      start: edges[i],
+      end: edges[i + 1],
+      level: levels[i],
+    }),
+  }
 }
 
 pub spec fn has_edges(pieces: [Piece], edges: [Int]) -> Bool {

@@ -1,5 +1,7 @@
 // One segmentation that stands for all of a run's samples.
 
+import ./curve { CurvePoint }
+import ./models/gaps { Gaps }
 import ./rules { Rules }
 import ./segmentation { Segmentation }
 
@@ -69,4 +71,19 @@ fn ways_from(tallies: Map<Int, Int>, later: [Way], rules: Rules) -> List<Way> {
   // The best come first, so the first that's allowed is the one to take.
   ways.sort_by(way => (-way.matches, way.at))
   ways
+}
+
+// Returns the plain average of the curve's means over a piece's observed positions.
+pub fn average_level(points: [CurvePoint], gaps: Gaps, start: Int, end: Int) -> F64 {
+  count = F64(gaps.observed_between(start, end))
+  var sum = 0.0, least = F64.infinity(), most = -F64.infinity()
+  for at in start..end {
+    if gaps.is_missing(at) { continue }
+    mean = points[at].mean
+    sum += mean / count  // Finite means can be too large to add up first.
+    (least, most) = (min(least, mean), max(most, mean))
+  }
+
+  // Rounding can carry the sum just past the means, and so past the largest finite number.
+  sum.clamp(least, most)
 }

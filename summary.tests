@@ -1,6 +1,5 @@
 import random
 import ./models/counts { Counts }
-import ./models/gaps { Gaps }
 import ./sampler/exhaustive { every_segmentation }
 
 fn samples_with(edges: [List<Int>]) -> List<Segmentation> {
@@ -96,4 +95,25 @@ test "the edges are the best of every segmentation that keeps the rules" (
 // Returns, for each edge, how many of the drawn segmentations have that edge there.
 fn tallies_of(edges: [Int], drawn: [List<Int>]) -> List<Int> {
   List.filled_by(edges.size, i => drawn.count(other => other[i] == edges[i]))
+}
+
+fn average_of(means: [F64], missing: [Int] = []) -> F64 {
+  points = means.map(mean => CurvePoint { mean, low: mean, high: mean })
+  average_level(points, Gaps(means.size, missing), 0, means.size)
+}
+
+test "a level leaves out the means at missing positions" {
+  expect average_of([1e20, 1.0, 50.0, 4.0, -7.0], missing: [0, 2, 4]) == 2.5
+}
+
+type Level = F64 where it.is_finite()
+
+test "equal means are their own average" (level: Level, copies: u8) {
+  expect average_of(List.filled(1 + Int(copies), F64(level))) == level
+}
+
+test "means may be as large as finite numbers go" {
+  most = F64.max_value()
+  expect average_of(List.filled(each(1..30), most)) == most
+  expect (average_of([most, most, most, -most]) / most).is_near(0.5, 1e-12)
 }

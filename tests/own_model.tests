@@ -76,4 +76,8 @@ test "a caller's own model shares a change among an outage's positions and the n
   expect found.change_chances()[20..30].all(chance => chance.is_near(0.1, 0.04))
   expect found.change_chance_between(20, 30) >= 0.98
   expect found.curve()[24].mean.is_near(15.0, 0.7)
+
+  [before, after] = found.summary().pieces else panic("the summary has two pieces")
+  expect 20 <= after.start <= 29
+  expect before.level.is_near(10.0, 0.1) and after.level.is_near(20.0, 0.1)
 }
