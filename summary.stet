@@ -81,7 +81,8 @@ pub fn average_level(points: [CurvePoint], gaps: Gaps, start: Int, end: Int) -> 
     if gaps.is_missing(at) { continue }
     mean = points[at].mean
     sum += mean / count  // Finite means can be too large to add up first.
-    (least, most) = (min(least, mean), max(most, mean))
+    if mean < least { least = mean }
+    if mean > most { most = mean }
   }
 
   // Rounding can carry the sum just past the means, and so past the largest finite number.
