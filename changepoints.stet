@@ -77,6 +77,12 @@ pub fn sample<M: Model>(series: M, min_length: Int, options: Options = Options {
     }
   }
 
+  claim if succeeds {
+    if result.summary() returns chosen {
+      chosen.obeys(result.size, missing, min_length, options.required)
+    }
+  }
+
   // A required boundary is certain, and there's never a change where a piece would be too short.
   claim if succeeds {
     every at, chance in result.change_chances() {

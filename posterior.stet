@@ -2,9 +2,9 @@
 
 import ./curve { CurvePoint }
 import ./problem { Problem }
-import ./rules { Rules }
+import ./rules { Rules, allowed_edges_obey }
 import ./segmentation { Segmentation }
-import ./summary { average_level, choose_edges }
+import ./summary { average_level, choose_edges, count_starts, is_ideal }
 
 const usual_coverage = 0.95
 
@@ -13,7 +13,7 @@ pub type Posterior {
   pub readonly samples: List<Segmentation>,
   rules: Rules,
 }
-  claim @samples.size >= 1
+  claim @samples.size >= 1 and @rules.gaps.size == @size
   claim every sample in @samples { sample.size() == @size }
 
 // Results are equal if their samples are, however the rules were written.
@@ -23,7 +23,7 @@ pub Posterior is Equal {
 
 pub fn from_samples(take rules: Rules, take samples: List<Segmentation>) -> Posterior {
   proved require samples.size >= 1 and every sample in samples { sample.size() == rules.gaps.size }
-  claim identical(result.samples, samples)
+  claim identical(result.samples, samples) and identical(result.rules, rules)
 
   Posterior { size: rules.gaps.size, samples, rules }
 }
@@ -143,8 +143,22 @@ pub fn Posterior.curve(self, coverage: F64 = usual_coverage) -> List<CurvePoint>
 // have it, if the rules allow. A level is the average of the curve's means over the piece's
 // observed positions. It hides how unsure each change is, which `change_chance_between` can tell
 // you.
-pub fn Posterior.summary(self) -> Segmentation {
+pub fn Posterior.summary(self) -> Segmentation uses nothing {
+  claim result.obeys(@size, @rules.gaps.missing, @rules.min_length, @rules.required)
+  claim is_commonest_count(result.pieces.size, @samples)
+  claim every i, piece in result.pieces {
+    count_starts(@samples, result.pieces.size, i, piece.start) > 0
+  }
+
+  // It leaves the commonest positions only if they'd break a rule.
+  claim every ideal: Segmentation {
+    if ideal.pieces.size == result.pieces.size and is_ideal(ideal, @samples, @rules) {
+      every i, piece in ideal.pieces { result.pieces[i].start == piece.start }
+    }
+  }
+
   edges = choose_edges(@samples, commonest_piece_count(@samples), @rules)
+  proof allowed_edges_obey(@rules, edges)
   points = curve.average(@samples, @size, usual_coverage)
   levels =
     List.filled_by(edges.size - 1, i => average_level(points, @rules.gaps, edges[i], edges[i + 1]))
@@ -153,7 +167,19 @@ pub fn Posterior.summary(self) -> Segmentation {
 
 // Returns the fewest on a tie.
 fn commonest_piece_count(samples: [Segmentation]) -> Int {
+  proved require samples.size >= 1
+  claim is_commonest_count(result, samples)
+    and any sample in samples { sample.pieces.size == result }
+
   tally_piece_counts(samples).find_max_by(tally => tally) else panic("there's a tally for 0")
+}
+
+spec fn is_commonest_count(pieces: Int, samples: [Segmentation]) -> Bool {
+  tally = samples.count(sample => sample.pieces.size == pieces)
+  every other: Int {
+    rival = samples.count(sample => sample.pieces.size == other)
+    rival < tally or (rival == tally and pieces <= other)
+  }
 }
 
 // Returns the largest difference between two runs in the chance of a piece count, or of a change at

@@ -88,6 +88,7 @@ pub fn with_levels(edges: [Int], levels: [F64]) -> Segmentation {
   proved require edges.size >= 2 and edges[0] == 0 and are_spaced(edges, 1)
   proved require levels.size == edges.size - 1
   require levels.all(level => level.is_finite())
+  claim has_edges(result.pieces, edges) and result.pieces.size == levels.size
 
   Segmentation {
     pieces: List.filled_by(levels.size, i => Piece {

@@ -41,6 +41,10 @@ pub fn Places.new(size: Size, missing: [Int], min_length: Int, required: [Int]) 
       and result.suit(missing, required)
   }
 
+  claim if succeeds {
+    result.gaps.missing == missing and result.gaps.match_marks(missing)
+  }
+
   // It adds no rule or boundary of its own.
   claim if succeeds { has_only(result.fewest, result.gaps, required) }
 
