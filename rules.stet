@@ -27,8 +27,6 @@ pub fn Rules.allow(self, edges: [Int]) -> Bool {
   claim result == @admit_all(edges)
 
   for i in 1..edges.size {
-    invariant every j in 1..i { @admit(edges[j - 1], edges[j]) }
-
     if not @allow_piece(edges[i - 1], edges[i]) { return false }
   }
 

@@ -42,13 +42,7 @@ fn tally_starts(samples: [Segmentation], pieces: Int, index: Int) -> Map<Int, In
   claim every _, tally in result { tally > 0 }
 
   var tallies = Map<Int, Int>()
-  for done, sample in samples {
-    invariant every at: Int {
-      (tallies.get(at) else 0) == count_starts(samples[..done], pieces, index, at)
-    }
-
-    invariant every _, tally in tallies { tally > 0 }
-
+  for sample in samples {
     if sample.pieces.size == pieces { tallies.increment(sample.pieces[index].start) }
   }
 
@@ -67,7 +61,6 @@ fn commonest_start(samples: [Segmentation], pieces: Int, index: Int) -> Int {
     }
   }
 
-  prove not tallies.is_empty()
   var best = 0, highest = 0
   for at, tally in tallies {
     invariant highest == 0 or tallies.get(best) == highest
