@@ -3,7 +3,8 @@
 A Stet package for a series that seems to shift now and then, when nobody knows how often. Give it
 the data, a model for one piece and a minimum piece length. It runs a Markov chain that adds, removes
 and slides boundaries, and returns sampled segmentations, the chance of each number of pieces, the
-chance of a change at every position, and an averaged curve with bands.
+chance of a change at every position, an averaged curve with bands, and one segmentation that sums
+them up.
 
 Add it with `stet add DIR local/changepoints`, where DIR is this folder.
 
@@ -14,7 +15,14 @@ fn main() {
   weekly = Counts([11, 14, 9, 12, 13, 25, 22, 27, 24, 21, 6, 8, 5, 7])
   posterior = changepoints.sample(weekly, min_length: 2)
 
+  // One segmentation, for a report.
+  for piece in posterior.summary().pieces {
+    Console.print("weeks {piece.start} to {piece.end - 1}: rate {piece.level.to_fixed(1)}")
+  }
+
+  // How sure it is.
   for count in posterior.piece_counts() { Console.print("{count.pieces} pieces: {count.chance}") }
+  Console.print("a change in weeks 4 to 6: {posterior.change_chance_between(4, 7)}")
 
   chances = posterior.change_chances()
   for week, point in posterior.curve() {
@@ -23,6 +31,11 @@ fn main() {
   }
 }
 ```
+
+**The summary hides how unsure each change is.** A doubtful change looks just like a certain one,
+and one that could be anywhere in a month gets a single date. Look up whether there's a change near
+a boundary with `change_chance_between`, where it could be with `change_chances()`, and how sure the
+number of pieces is with `piece_counts()`.
 
 Positions count from 0, and a change at position `i` means that a new piece starts with value `i`.
 Bad input fails with a `Problem` that says what's wrong. demo/main.stet is a longer example, with a
@@ -33,11 +46,28 @@ required boundary and a chart. Build it with `stet build demo/main.stet -o tmp/d
 | From a `Posterior` | What it is |
 |-|-|
 | `samples` | The segmentations. Each has `boundaries()`, and `pieces` with a `start`, an `end` and a drawn `level`. |
+| `summary()` | One segmentation, in the same form as a sample. Its levels are averaged, and not drawn. |
 | `piece_counts()` | Each number of pieces that was sampled, with its probability. |
 | `change_chances()` | The probability of a change at each position. |
 | `change_chance_between(start, end)` | The probability of any change from `start` up to but not including `end`. |
 | `curve(coverage = 0.95)` | The mean level at each position, and a band for that level. |
 | `disagreement(other)` | The largest gap between two runs' piece count or change probabilities. |
+
+### The summary
+
+- It has the number of pieces that was sampled most often, or the fewest on a tie.
+- Its boundaries come from the samples that have that many pieces. The first is at the commonest
+  position of their first boundary, the second at that of their second, and so on. A tie goes to the
+  earliest.
+- **It always keeps your minimum length and required boundaries.** The commonest positions may not:
+  if some samples have an extra change early and others have one late, the first and the second
+  boundary can both be commonest at one position. That's usual with hundreds of pieces. The summary
+  then takes, from the same samples, the positions that keep the rules and match the most of their
+  boundaries in all.
+- A piece's level is the plain average of the curve's means over its observed positions, whatever
+  their exposures.
+
+It takes one to two times as long as `curve()`.
 
 ## Options
 
@@ -261,6 +291,11 @@ It places boundaries between observed values. If one falls at a gap, each sample
 
 - There are as many segmentations as you asked for. Each covers every position exactly once, keeps
   your required boundaries and has at least the minimum length of observed values in each piece.
+- The summary keeps those same rules. It has the commonest number of pieces, or the fewest on a tie,
+  and each boundary is where some sample with that many has that one. If the commonest positions keep
+  the rules, with ties going to the earliest, it has just those. Which it has otherwise, and its
+  levels, are only tested. It reads nothing but the result and can't change it, so asking again
+  gives the same.
 - The chance of a change at a position, or in a range, is the share of the samples that have one
   there. It's exactly 0 just if none do, and exactly 1 just if all do. A required boundary inside
   the data has a chance of 1, and a position with too few observed values before it, or from it on,
@@ -294,6 +329,9 @@ It places boundaries between observed values. If one falls at a gap, each sample
   matter, and that one series keeps the samples that it had before there was a resolution.
 - That giving a `spread`, and a `noise` for coarse readings, brings back a shift beside a fill value.
 - The curve's means and bands, and the `disagreement` of two runs.
+- That the summary's levels are the averages of the curve. That where the commonest positions break
+  a rule, its boundaries are the best that keep them all, against listing every segmentation of 10
+  positions.
 - That a refused request gets the right reason, and that the models refuse a bad prior, or
   measurements that are too far apart.
 - That a model is only asked about pieces that the rules allow.
@@ -313,5 +351,7 @@ It places boundaries between observed values. If one falls at a gap, each sample
 - A model's evidence and levels. One that isn't finite fails the run.
 - That weighing a boundary by the length of its gap leaves the evidence finite. It would panic if
   not, though the weight is under 40 and can't overflow anything.
+- That the summary's levels are finite, and that some choice of its boundaries keeps the rules. It
+  would panic if not, though a level lies among the curve's means and each sample is such a choice.
 - That two runs which are compared have the same size, and that `draw_gamma` gets a positive shape
   and rate. Otherwise the call panics.
