@@ -245,7 +245,8 @@ such a model.
 ## What's proved
 
 The proofs hold for any model. They're about calls that return, so they don't rule out a panic or
-running out of memory, and they assume that the model's functions return.
+running out of memory, and they assume that the model's functions return. **They don't show that the
+chances are right for your data.** That's only tested, and a run can be trapped, as "Options" says.
 
 **Your request**
 
@@ -253,12 +254,11 @@ running out of memory, and they assume that the model's functions return.
   leave too few observed values for it, a missing position is outside the series, or an option is
   out of range. It serves every other request, unless the model gives an evidence or a level that
   isn't finite, and then it names that piece, in your numbering.
-- Your options reach the chain as you gave them. `sample` gives the same samples as plain.stet,
-  which sets out from your `start` with your `seed` and `prior`, and takes `burn_in` steps and then
-  `steps_per_sample` for each sample, however large they are. `:fewest_pieces` has only your
-  required boundaries, and the pieces of `:many_pieces` have under 16 observed values, or twice the
-  minimum if that's more. The two versions share the step, so what it does with the prior is only
-  tested.
+- Your options reach the chain as you gave them. It sets out from your `start` with your `seed` and
+  `prior`, and takes `burn_in` steps and then `steps_per_sample` for each sample, as plain.stet
+  spells out. What a step does with the prior is only tested.
+- `:fewest_pieces` starts with only your required boundaries. `:many_pieces` starts with pieces of
+  under 16 observed values, or under twice the minimum if that's more.
 - `Counts` and `Measurements` have as many positions as you gave them. The missing ones are just
   those that you marked, and those with a count and an exposure of 0.
 - Whatever is stored at the marked positions, either one gives the same model or the same refusal.
@@ -267,35 +267,37 @@ running out of memory, and they assume that the model's functions return.
   mark is outside it, the exposures aren't one for each count, an observed one isn't positive and
   finite, or the observed counts have a negative one or add up to over 10^12. Otherwise it can only
   refuse the prior, or exposures as too extreme, and which ones those are is only tested.
-- `Measurements` refuses an unmarked NaN or infinity, and gives the position of one.
-- `Measurements` stores every observed reading in its place, however far it is from the rest. It
-  only changes the units: it subtracts one number from them all, which is between 0 and each of
-  them, and divides them all by another. For both models, working out a piece's evidence and level
-  from what's stored is only tested.
+- `Measurements` refuses an unmarked NaN or infinity, and gives the position of one. It can also
+  refuse the prior, or readings as too far apart, and that it accepts the rest is only tested.
+- If it accepts your readings, it stores every observed one in its place, however far it is from the
+  rest. It only changes the units: it subtracts one number from them all, which makes none of them
+  larger, and divides them all by another.
+- For both models, working out a piece's evidence and level from what's stored is only tested.
 
 **The chain**
 
 It places boundaries between observed values. If one falls at a gap, each sample draws its position.
 
 - A step that rejects its proposal, has none or fails leaves the chain's boundaries as they were.
-- After every accepted move, some rolls of the dice make the next step propose its reverse, and that
-  restores the boundaries exactly. Every move that the rules allow can be proposed. A move changes
-  one boundary, adds or removes a pair, or replaces any number in a row with others. Each of those
-  rolls is one that fair dice could show, and `sample`'s dice show just what std's generator draws.
-- **That proof stops at the generator.** It runs the real step on loaded dice, and doesn't show that
-  any seed gives those rolls. For most very long recuts none can, since a seed has only 64 bits.
-  So "could have proposed" means by some rolls of fair dice, and the chain keeps those recuts.
-  `stet prove` calls the claims about loaded dice empty because they say nothing of the generator.
+- Every move that the rules allow can be proposed. A move adds, removes or slides one boundary, adds
+  or removes a pair, or recuts, which replaces any number in a row with others.
+- After every accepted move, the next step can propose its reverse, which restores the boundaries
+  exactly.
+- **"Can propose" means on some rolls of fair dice.** `sample` takes its rolls straight from std's
+  random generator, but the proof doesn't show that any seed gives those rolls. For most very long
+  recuts none can, since a seed has only 64 bits. The proof chooses the rolls itself, so `stet prove`
+  calls two of its claims empty for the real generator.
 
 **The answer**
 
 - There are as many segmentations as you asked for. Each covers every position exactly once, keeps
   your required boundaries and has at least the minimum length of observed values in each piece.
-- The summary keeps those same rules. It has the commonest number of pieces, or the fewest on a tie,
-  and each boundary is where some sample with that many has that one. If the commonest positions keep
-  the rules, with ties going to the earliest, it has just those. Which it has otherwise, and its
-  levels, are only tested. It reads nothing but the result and can't change it, so asking again
-  gives the same.
+- The summary keeps those same rules, and asking again gives the same one. It has the commonest
+  number of pieces, or the fewest on a tie. Its levels are only tested.
+- Among the samples with that many pieces, the summary's first boundary is the first of some sample,
+  its second is the second of some sample, and so on. If the commonest positions keep the rules, with
+  ties going to the earliest, it has just those. Which it has otherwise is only tested. **Either way,
+  it can leave out a change that every sample has,** unless you required it.
 - The chance of a change at a position, or in a range, is the share of the samples that have one
   there. It's exactly 0 just if none do, and exactly 1 just if all do. A required boundary inside
   the data has a chance of 1, and a position with too few observed values before it, or from it on,
