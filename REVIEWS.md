@@ -73,3 +73,101 @@ The program does what the ticket or README.md says in each of these, but they co
 5. **README.md's other limits are real, and a run gives no sign of them.** A 1e20 hid a shift of 3
    times the noise. A steady year of whole degrees got 34 pieces without a `resolution`. A steady year
    of counts of 1,000, give or take 100, got 116.
+
+## 2027-01-09, a second look, at 69edace
+
+The code is as it was in the review above, so its findings stand. I called the package from another
+project, and worked out the exact answers apart from it.
+
+### What I tried
+
+- Clear planted changes beside a much noisier or higher stretch. That found bug 1.
+- A few hundred repeating patterns, looking for one that fools both starts. That found bug 2.
+- 600 short series with given priors, gaps, exposures and required boundaries, against listing every
+  segmentation. The right ones were refused. The others' chances and bands' tails were within about
+  0.01, and their curves' means were right.
+- 48 series of 30,000 to 80,000 values with faint changes, against exact draws. In two, one start
+  fell into the trap that the review above found. See also point 2 below.
+- Models of my own that wrap `Counts`, forbid long pieces or tie everywhere, runs in several tasks at
+  once, `draw_gamma`, and steady rounded readings under both priors.
+- Times with extreme priors, 200,000 samples, 14,000 required boundaries and a million positions.
+  Nothing panicked or took minutes, and the summary never took twice as long as the curve.
+
+### Bug 1: a noisier stretch elsewhere hides a plain change in measurements, with a chance of 0
+
+A site has about 100 visits a day, then 300 from day 60, and then 20,000 from day 120, each give or
+take a tenth. README.md recommends `Measurements` for such counts.
+
+```stet
+fn visits(seed: Int, days: Int) -> List<F64> {
+  var rng = random.new(seed)
+  List.filled_by(days, day => {
+    level = if day < 60 { 100.0 } else if day < 120 { 300.0 } else { 20000.0 }
+    level * (1.0 + 0.1 * rng.normal())
+  })
+}
+```
+
+- **Input:** `sample(Measurements(visits(0, 365)), 5)`.
+- **The right answer** has a sure change at 60. The 60 readings before it are from 83 to 121, and the
+  60 after it from 222 to 375. README.md says that each piece has its own noise. With only the first
+  120, 200 or 280 days, the package itself gives that change a chance of 1.
+- **What it gave:** `change_chance_between(1, 120)` is 0. The summary has one piece from 0 to 120,
+  with a level of 202. Day 10's band is 168 to 235, which holds neither true level.
+
+So adding later days, in which nothing changes, erases an earlier change. The chance was 0 for all
+of the data's seeds 0 to 19, from both starts, and their `disagreement` was at most 0.006.
+
+It happens with a `resolution` too, where README.md says that "real changes in the level or the noise
+are still found". Take a meter's readings of 100 times 0, 100 times 5 and 100 times 1,500, with
+`resolution: 1.0` and a minimum of 5. The change at 100 has a chance of 0, and the level on both sides
+is 2.5, with a band of 1.5 to 3.4. Without the last 100 readings, its chance is 1.
+
+README.md warns only of a wild or fill value, and neither series has one. Its first remedy, a
+`spread`, didn't help: I tried 10, 200 and 20,000 on the visits, and 10 and 1,500 on the meter. A
+`noise` of 10 mends the visits and one of 0.5 the meter, but README.md suggests a `noise` only if most
+neighboring readings are equal.
+
+### Bug 2: both starts can agree on one piece when the right answer has over a thousand
+
+These are counts for three shifts a day, over three years or one.
+
+```stet
+fn shifts(seed: Int, size: Int, means: [F64]) -> List<Int> {
+  var rng = random.new(seed)
+  List.filled_by(size, at => {
+    mean = means[at % means.size]
+    (mean + mean.sqrt() * rng.normal()).round().to_int_clamped(0, 999)
+  })
+}
+```
+
+Each row is `sample(Counts(counts), 1)`. The right answer sums over every segmentation, with the
+package's default model and prior. I ran ten seeds from each start.
+
+| Counts | The right answer | What it gave |
+|-|-|-|
+| `shifts(0, 3285, [20.0, 35.0, 51.0])` | 1,605 pieces on average. 100 or fewer have a chance of 1e-24. | 1.1 pieces on average in all 20 runs. With the defaults, one piece has a chance of 0.95. |
+| `shifts(5, 3285, [72.0, 100.0, 128.0])` | 1,459 pieces. 100 or fewer have 3e-19. | 1.0 pieces in all 20 runs. |
+| `shifts(11, 1095, [72.0, 100.0, 128.0])` | 603 pieces. 100 or fewer have 2e-17. | 2 to 6 pieces in 19 runs, and 599 in one. |
+
+This is kin to the bug above, but there `:fewest_pieces` was always right. Here, in the first two
+rows, README.md's check passes, with a `disagreement` of at most 0.016. A `burn_in` of 20 million and
+10,000 steps for each sample left the first row as it was, from both starts. README.md does say that
+agreement isn't proof, but the trap that it describes needs a long series and close odds.
+
+It takes a pattern of about this strength. With 52 in place of 51, all 8 series that I drew were
+right, and with 51, 4 of 8 were wrong from both starts.
+
+### For the owner to decide
+
+1. **The default burn-in can be too short, and `disagreement` can pass that off as noise.** With
+   `var rng = random.new(0)`, take 100,000 counts of `Int(rng.chance(0.001))`. Use
+   `CountPrior { mean: 0.001, shape: 5.0 }`, `:expected_changes(20.0)` and a minimum of 1. The first
+   sample has 5,696 pieces, 110 samples have over 1,000, and the average is 397. `:fewest_pieces` with
+   seed 1 averages 24, and a `burn_in` of five million gives 23. Yet the two starts' `disagreement` is
+   0.047, which README.md calls noise. Four of five seeds were like that. Should `disagreement`
+   notice a difference that's spread over many piece counts?
+2. **Hundreds of faint changes can be noisier than README.md's "up to 0.1".** With 400 to 450 pieces
+   in 80,000 values, the two starts differed by 0.14, and the chance of a change in a range of 100
+   positions was up to 0.28 from the exact one.
